@@ -13,6 +13,11 @@ pub data Disc { center: Point, radius: F64 }
 
 pub fn distance(a: Point, b: Point) -> F64 { (a - b).length() }
 
+// Scales a vector of any size to a length of 1. The zero vector is given the x axis.
+pub fn unit(vector: Point) -> Point {
+  (vector / vector.max_abs_component()).normalize() else Point { x: 1.0, y: 0.0 }
+}
+
 // Returns 1 if the path from a through b to c turns left, -1 if it turns right, and 0 if the three
 // are in line. The answer is exact.
 pub fn turn(a: Point, b: Point, c: Point) -> Int {
@@ -41,6 +46,8 @@ pub fn Segment.nearest_to(self, point: Point) -> Point {
   if along >= span.length_squared() { return @end }
   @start + span * (along / span.length_squared())
 }
+
+pub fn Segment.distance_to(self, point: Point) -> F64 { distance(point, @nearest_to(point)) }
 
 // Says exactly whether two segments have any point in common.
 pub fn Segment.meets(self, other: Segment) -> Bool {

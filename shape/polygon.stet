@@ -21,6 +21,8 @@ pub type Problem =
   | scale_out_of_range
   | too_few_points(Size)
   | edges_meet(Place, Place)
+  | hole_outside(Size)
+  | hole_in_hole(Size, Size)
 
 Problem is Shown {
   fn text(self) -> Text {
@@ -29,6 +31,8 @@ Problem is Shown {
       :scale_out_of_range => "the largest coordinate isn't between {min_scale} and {max_scale}"
       :too_few_points(ring) => "ring {ring} has fewer than three different points"
       :edges_meet(a, b) => "edge {a.index} of ring {a.ring} meets edge {b.index} of ring {b.ring}"
+      :hole_outside(ring) => "ring {ring} is a hole, but isn't inside the outline"
+      :hole_in_hole(inner, outer) => "ring {inner} is inside ring {outer}, and both are holes"
     }
   }
 }

@@ -1,0 +1,152 @@
+// Finds the sites that are near a disc or a line.
+//
+// Each group of sites is bounded by a capsule and not a box, since a capsule stays tight around a
+// stretch of a smooth border, whichever way it runs.
+
+import arrays
+import ./border { Border, Run, relative_rounding }
+import ./plane { Disc, Point, Segment, distance, unit }
+
+// All the points within `radius` of a segment.
+pub type Capsule { core: Segment, radius: F64 }
+
+pub type Cluster {
+  pub readonly bounds: Capsule,
+  // All of the cluster's sites are in this run.
+  pub readonly sites: Run,
+  halves: (Size, Size)?,
+}
+
+// Each cluster comes after its halves, so the last one is the whole border.
+pub type SiteTree { clusters: List<Cluster> }
+
+pub fn SiteTree.new(border: Border) -> SiteTree {
+  var tree = SiteTree { clusters: [] }
+  var rings = border.rings.map(ring => tree.add_run(border, ring))
+
+  // The outline is kept apart, since its bounds would swallow any holes that it was grouped with.
+  if rings.size > 1 { _ = tree.add_pair(rings[0], tree.add_group(edit rings[1..])) }
+  tree
+}
+
+fn SiteTree.add_run(edit self, border: Border, sites: Run) -> Size {
+  if sites.first == sites.last {
+    bounds = Capsule { core: border.sites[sites.first].segment, radius: 0.0 }
+    return @add(Cluster { bounds, sites, halves: none })
+  }
+
+  middle = (sites.first + sites.last) / 2
+  first_half = @add_run(border, Run { ..sites, last: middle })
+  @add_pair(first_half, @add_run(border, Run { ..sites, first: middle + 1 }))
+}
+
+// Gathers clusters by halving them across the direction in which they're most spread out.
+fn SiteTree.add_group(edit self, edit members: [Size]) -> Size {
+  if members.size == 1 { return members[0] }
+
+  var low = @anchor(members[0]), high = low
+  for member in members {
+    (low, high) = (low.min(@anchor(member)), high.max(@anchor(member)))
+  }
+
+  axis = (high - low).dominant_axis()
+  members.sort_by(member => @anchor(member).component(axis))
+
+  middle = members.size / 2
+  first_half = @add_group(edit members[..middle])
+  @add_pair(first_half, @add_group(edit members[middle..]))
+}
+
+fn SiteTree.anchor(self, cluster: Size) -> Point { @clusters[cluster].bounds.core.start }
+
+fn SiteTree.add_pair(edit self, first: Size, second: Size) -> Size {
+  (a, b) = (@clusters[first], @clusters[second])
+  sites = Run { first: min(a.sites.first, b.sites.first), last: max(a.sites.last, b.sites.last) }
+  @add(Cluster { bounds: around_both(a.bounds, b.bounds), sites, halves: (first, second) })
+}
+
+fn SiteTree.add(edit self, cluster: Cluster) -> Size {
+  @clusters.push(cluster)
+  @clusters.size - 1
+}
+
+fn around_both(a: Capsule, b: Capsule) -> Capsule {
+  ends = [a.core.start, a.core.end, b.core.start, b.core.end]
+  var core = a.core
+  for at, start in ends {
+    for end in ends[..at] {
+      if distance(start, end) > distance(core.start, core.end) { core = Segment { start, end } }
+    }
+  }
+
+  Capsule { core, radius: max(a.reach_from(core), b.reach_from(core)) }
+}
+
+// How far the capsule's farthest point is from a segment.
+fn Capsule.reach_from(self, segment: Segment) -> F64 {
+  max(segment.distance_to(@core.start), segment.distance_to(@core.end)) + @radius
+}
+
+// The convex hull of two discs.
+pub type Hull { ends: [Disc; 2], flank_normals: [Point; 2] }
+
+// The hull is grown a little, so that rounding can't hide a site that touches it.
+pub fn Hull.new(border: Border, first: Disc, second: Disc) -> Hull {
+  ends = arrays.map([first, second], disc => {
+    slack = border.rounding() + relative_rounding * disc.radius.abs()
+    Disc { ..disc, radius: disc.radius + 4.0 * slack }
+  })
+
+  span = second.center - first.center
+  taper = first.radius - second.radius
+  across = span.perpendicular() * max(span.length_squared() - taper * taper, 0.0).sqrt()
+  Hull { ends, flank_normals: [unit(span * taper + across), unit(span * taper - across)] }
+}
+
+pub fn Hull.of_segment(border: Border, segment: Segment) -> Hull {
+  (start, end) = (segment.start, segment.end)
+  Hull.new(border, Disc { center: start, radius: 0.0 }, Disc { center: end, radius: 0.0 })
+}
+
+// Looks for a direction in which the two are apart. A poor choice of direction can only make this
+// true when it needn't be.
+pub fn Hull.may_touch(self, capsule: Capsule) -> Bool {
+  if @flank_normals.any(normal => @is_apart(capsule, normal)) { return false }
+  not @ends.any(end => @is_apart(capsule, unit(capsule.core.nearest_to(end.center) - end.center)))
+}
+
+fn Hull.is_apart(self, capsule: Capsule, direction: Point) -> Bool {
+  nearest = min(capsule.core.start.dot(direction), capsule.core.end.dot(direction)) - capsule.radius
+  @ends.all(end => end.center.dot(direction) + end.radius < nearest)
+}
+
+// A search that works outward from a point. What it wants may narrow as it goes.
+pub type Search { tree: read SiteTree, origin: Point, waiting: Heap<Lead> }
+
+type Lead { cluster: Size, gap: F64 }
+
+pub fn SiteTree.search(self, origin: Point) -> Search {
+  var search = Search { tree: self, origin, waiting: Heap() }
+  search.enqueue(@clusters.size - 1)
+  search
+}
+
+// Returns another site, passing over every cluster that isn't wanted.
+pub fn Search.next(edit self, is_wanted: fn(Cluster) -> Bool) -> Size? {
+  while @waiting.pop(is_nearer) is some(lead) {
+    cluster = @tree.clusters[lead.cluster]
+    if not is_wanted(cluster) { continue }
+    (first, second) = cluster.halves else return cluster.sites.first
+    @enqueue(first)
+    @enqueue(second)
+  }
+
+  none
+}
+
+fn Search.enqueue(edit self, cluster: Size) {
+  bounds = @tree.clusters[cluster].bounds
+  @waiting.push(Lead { cluster, gap: bounds.core.distance_to(@origin) - bounds.radius }, is_nearer)
+}
+
+fn is_nearer(a: Lead, b: Lead) -> Bool { a.gap < b.gap }
