@@ -3,7 +3,7 @@
 // The bound counts only rounding that really happened. So it stays zero for small whole numbers,
 // and most ties in a shape that's drawn on a grid are settled here.
 
-import ./real { Real, Undecided }
+import ./real { Real }
 
 // A product that's smaller than this may have lost bits to underflow.
 const underflow = 1e-280
@@ -14,6 +14,8 @@ const margin = 2.0
 // The true number is within `error` of `high + low`, and low is below high's last place. After an
 // overflow the error isn't finite, and then nothing is decided.
 pub type Estimate { high: F64, low: F64, error: F64 }
+
+pub data Undecided {}
 
 pub Estimate is Real {
   fn of(value: F64) -> Estimate { Estimate { high: value, low: 0.0, error: 0.0 } }
@@ -60,13 +62,13 @@ pub Estimate is Real {
     if x.high > 0.0 { y.times(y).divided_by(length.plus(x)) } else { length.minus(x) }
   }
 
-  fn sign(self) -> Int {
+  fn sign(self) -> Int fails Undecided {
     if @is_zero() { return 0 }
     if not @is_clear_of_zero() { fail Undecided {} }
     if @high > 0.0 { 1 } else { -1 }
   }
 
-  fn ratio(self, divisor: Estimate) -> F64 {
+  fn ratio(self, divisor: Estimate) -> F64 fails Undecided {
     quotient = @divided_by(divisor)
     is_close = quotient.error <= F64.epsilon() * quotient.high.abs()
     if not is_close or not quotient.high.is_finite() { fail Undecided {} }

@@ -3,10 +3,10 @@
 // A decision is written once, for any Real. It's tried with a fast kind that may give up, and
 // only then with an exact one. So rounding can cost time, but never changes an answer.
 
-// A Real fails with this when rounding leaves the answer in doubt.
-pub data Undecided {}
-
 pub trait Real: Copy + Owned {
+  // What it fails with when rounding leaves an answer in doubt.
+  type Doubt
+
   of(value: F64) -> Self
   plus(self, other: Self) -> Self
   minus(self, other: Self) -> Self
@@ -20,8 +20,8 @@ pub trait Real: Copy + Owned {
   length_minus_x(x: Self, y: Self) -> Self
 
   // Returns -1, 0 or 1.
-  sign(self) -> Int fails Undecided
+  sign(self) -> Int fails Self.Doubt
 
   // Divides by a number that isn't zero. The answer is right to about a float's last place.
-  ratio(self, divisor: Self) -> F64 fails Undecided
+  ratio(self, divisor: Self) -> F64 fails Self.Doubt
 }
