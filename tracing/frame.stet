@@ -177,6 +177,8 @@ pub fn Quadratic.falling_root(self) -> Time<N>? fails N.Doubt {
   Time<N>.of(@b.plus(root).negated(), twice(@a))
 }
 
+pub fn Quadratic.rising_root(self) -> Time<N>? fails N.Doubt { @negated().falling_root() }
+
 // Returns when the curve is level, unless it's a straight line.
 pub fn Quadratic.turning_point(self) -> Time<N>? fails N.Doubt {
   Time<N>.of(@b.negated(), twice(@a))

@@ -1,0 +1,183 @@
+// Rolls a disc between two sites, growing or shrinking to touch both, until it has to stop.
+
+import ../numbers/estimate { Estimate, Undecided }
+import ../numbers/exact { Exact }
+import ../numbers/real { Real }
+import ../shape/border { Border, Run }
+import ../shape/plane { Disc, Segment }
+import ../shape/site_tree { Cluster, Hull, SiteTree }
+import ./frame { Frame, Profile, Quadratic, Time }
+
+// A disc rolls forward along the site on its right, and backward along the one on its left.
+pub data Course { right: Size, left: Size, start: Event }
+
+// The disc comes onto one of its two sites or runs off it, or it meets or leaves a third.
+pub type Event = onto_right | off_right | onto_left | off_left | meets(Size) | leaves(Size)
+
+pub data Stop {
+  disc: Disc,
+  // The sites that the disc touches, counterclockwise from the right one to the left one. If there
+  // are only those two, it has shrunk to nothing in the corner between them.
+  sites: List<Size>,
+}
+
+// `from` is the disc at the start of the course.
+pub fn roll(border: Border, tree: SiteTree, course: Course, from: Disc) -> Stop {
+  var trial = Trial.new(border, course, from, :off_right)
+  if border.sites[course.right].is_smooth { trial.touched.push(border.sites[course.right].next) }
+
+  before_left = border.sites[course.left].previous
+  if border.sites[before_left].is_smooth { trial.offer(:off_left, before_left) }
+
+  var search = tree.search(from.center)
+  while search.next(cluster => trial.may_meet(cluster)) is some(site) {
+    if not course.follows(border, site) { trial.offer(:meets(site), site) }
+  }
+
+  trial.stop()
+}
+
+// Says whether a site is one of the course's two, or is joined to one of them.
+fn Course.follows(self, border: Border, site: Size) -> Bool {
+  [@right, @left].any(own => {
+    own == site or border.is_joined(own, site) or border.is_joined(site, own)
+  })
+}
+
+// A disc touches a ring's sites in the ring's order. So between two sites of one ring, it can't
+// meet any that come after the left one and before the right one.
+fn Course.has_behind(self, border: Border, run: Run) -> Bool {
+  ring = border.rings[border.sites[@right].side.place().ring]
+  if not [@left, run.first, run.last].all(site => ring.first <= site <= ring.last) { return false }
+
+  (is_after_left, is_before_right) = (@left <= run.first, run.last <= @right)
+  if @left < @right { is_after_left and is_before_right } else { is_after_left or is_before_right }
+}
+
+// A course, up to the earliest event that has been found so far. Each question about it is put to
+// estimates first, and to exact numbers if those can't tell.
+type Trial {
+  border: read Border,
+  course: Course,
+  from: Disc,
+  end: Event,
+  // The sites that the disc comes to at that moment.
+  touched: List<Size>,
+  estimated: Sweep<Estimate>?,
+  // Covers all the discs on the way, or is none if they don't stay finite.
+  reach: Hull?,
+}
+
+fn Trial.new(border: Border, course: Course, from: Disc, end: Event) -> Trial {
+  estimated = some(Sweep<Estimate>.new(border, course, end)) catch _ { none }
+  var trial = Trial { border, course, from, end, touched: [], estimated, reach: none }
+  is_finite = trial.quick().stays_finite() catch _ { trial.exact().stays_finite() }
+  if is_finite { trial.reach = Hull.new(border, from, trial.last_disc()) }
+  trial
+}
+
+fn Trial.quick(self) -> read Sweep<Estimate> { @estimated else fail Undecided {} }
+
+fn Trial.exact(self) -> Sweep<Exact> { Sweep<Exact>.new(@border, @course, @end) }
+
+fn Trial.may_meet(self, cluster: Cluster) -> Bool {
+  if @course.has_behind(@border, cluster.sites) { return false }
+  if @reach is some(hull) { hull.may_touch(cluster.bounds) } else { true }
+}
+
+// Ends the trial at an event, if that happens, and no later than its present end.
+fn Trial.offer(edit self, event: Event, site: Size) {
+  match @quick().timing(event) catch _ { @exact().timing(event) } {
+    :sooner => self = Trial { ..Trial.new(@border, @course, @from, event), touched: [site] }
+    :at_end => @touched.push(site)
+    :missed => {}
+  }
+}
+
+fn Trial.last_disc(self) -> Disc {
+  right = @border.sites[@course.right]
+  if @end is :off_right and right.next == @course.left {
+    return Disc { center: right.segment.end, radius: 0.0 }
+  }
+
+  @quick().last_disc() catch _ { @exact().last_disc() }
+}
+
+fn Trial.stop(self) -> Stop {
+  var touched = copy @touched
+  touched.sort_with((a, b) => @is_touched_before(a, b))
+  Stop { disc: @last_disc(), sites: [@course.right].list() + touched + [@course.left] }
+}
+
+fn Trial.is_touched_before(self, a: Size, b: Size) -> Bool {
+  if @border.is_joined(a, b) { return true }
+  if @border.is_joined(b, a) { return false }
+  @quick().is_touched_before(a, b) catch _ { @exact().is_touched_before(a, b) }
+}
+
+// The discs of a course between two events, worked out in one kind of number.
+type Sweep<N: Real> { track: Track<N>, start: Time<N>, end: Time<N> }
+
+type Timing = sooner | at_end | missed
+
+fn Sweep.new(border: Border, course: Course, end: Event) -> Sweep<N> fails N.Doubt {
+  frame = Frame<N>.new(border, course.right)
+  track = Track { border, course, frame, left: frame.profile(border.sites[course.left].segment) }
+  start_time = track.time_of(course.start) else panic("a course starts at an event that happens")
+  end_time = track.time_of(end) else panic("a sweep ends at an event that happens")
+  Sweep { track, start: start_time, end: end_time }
+}
+
+fn Sweep.timing(self, event: Event) -> Timing fails N.Doubt {
+  time = @track.time_of(event) else return :missed
+  order = time.compare(@end)
+  if order > 0 or time.compare(@start) <= 0 { return :missed }
+
+  if event is :meets(site) and not @track.border.sites[site].is_corner() {
+    if not @track.frame.lands_on(@track.segment(site), time) { return :missed }
+  }
+
+  if order < 0 { :sooner } else { :at_end }
+}
+
+fn Sweep.stays_finite(self) -> Bool fails N.Doubt {
+  @track.frame.stays_finite(@track.segment(@track.course.left), @start, @end)
+}
+
+fn Sweep.last_disc(self) -> Disc fails N.Doubt { @track.frame.disc(@track.left, @end) }
+
+fn Sweep.is_touched_before(self, a: Size, b: Size) -> Bool fails N.Doubt {
+  @track.frame.compare_contacts(@track.segment(a), @track.segment(b), @end) < 0
+}
+
+// All the discs that touch a course's two sites, with the right one as their base.
+type Track<N: Real> { border: read Border, course: Course, frame: Frame<N>, left: Profile<N> }
+
+fn Track.segment(self, site: Size) -> Segment { @border.sites[site].segment }
+
+// Returns none if the event never happens. An edge that's met or left counts as its whole line.
+fn Track.time_of(self, event: Event) -> Time<N>? fails N.Doubt {
+  match event {
+    :onto_right => Time { top: N.of(0.0), bottom: N.of(1.0) }
+    :off_right => @frame.end_time(@segment(@border.sites[@course.right].next))
+    :onto_left => @time_at_joint(@course.left)
+    :off_left => @time_at_joint(@border.sites[@course.left].previous)
+    :meets(site) => (try @clearance(site)).falling_root()
+    :leaves(site) => (try @clearance(site)).rising_root()
+  }
+}
+
+// Returns a curve that's positive while the disc is clear of a site.
+fn Track.clearance(self, site: Size) -> Quadratic<N>? fails N.Doubt {
+  profile = @frame.profile(@segment(site))
+  if profile.is_in_view() { profile.above(@left) } else { none }
+}
+
+// Returns when the disc touches the point where a site joins the next one. At least one of the two
+// is an edge, and its profile meets that point's without crossing it.
+fn Track.time_at_joint(self, first: Size) -> Time<N>? fails N.Doubt {
+  site = @border.sites[first]
+  point = @frame.point_profile(site.segment.end)
+  line = @frame.profile(if site.is_corner() { @segment(site.next) } else { site.segment })
+  if point.is_in_view() and line.is_in_view() { point.above(line).turning_point() } else { none }
+}
