@@ -1,5 +1,8 @@
 // Polygons for the other tests.
 
+import math { tau }
+import random { Rng }
+import ./model
 import ./shape/plane { Point }
 import ./shape/polygon { Polygon }
 
@@ -15,3 +18,107 @@ pub fn box(left: F64, bottom: F64, right: F64, top: F64) -> List<Point> {
 pub fn solid(numbers: [F64]) -> Polygon { Polygon { outline: ring(numbers) } }
 
 pub fn letter_l() -> Polygon { solid([0, 0, 10, 0, 10, 2, 2, 2, 2, 10, 0, 10]) }
+
+// A ring around the origin, whose distance from it is given for each angle.
+pub fn round_ring(count: Size, radius: fn(F64) -> F64) -> List<Point> {
+  List.filled_by(count, i => {
+    angle = tau * F64(i) / F64(count)
+    Point { x: angle.cos(), y: angle.sin() } * radius(angle)
+  })
+}
+
+pub fn moved(polygon: Polygon, move: fn(Point) -> Point) -> Polygon {
+  Polygon { outline: polygon.outline.map(move), holes: polygon.holes.map(hole => hole.map(move)) }
+}
+
+// Most of these are full of ties.
+pub type Family = lattice | skyline | gear | blob
+
+// Most of these turn ties, straight lines and parallel edges into near misses.
+pub type Treatment = untouched | subdivided | tenths | turned | far_away
+
+pub fn generated(family: Family, treatment: Treatment, seed: u32) -> Polygon {
+  var rng = random.new(seed)
+  polygon = match family {
+    :lattice => lattice(edit rng)
+    :skyline => skyline(edit rng)
+    :gear => gear(edit rng)
+    :blob => blob(edit rng)
+  }
+
+  angle = tau * rng.float()
+  heading = Point { x: angle.cos(), y: angle.sin() }
+  match treatment {
+    :untouched => polygon
+    :subdivided => subdivided(polygon)
+    :tenths => moved(polygon, point => point * 1.1 + 0.3)
+    :turned => moved(subdivided(polygon), point => point.rotate(heading))
+    :far_away => moved(polygon, point => point.rotate(heading) + 5e6)
+  }
+}
+
+fn subdivided(polygon: Polygon) -> Polygon {
+  rings = polygon.rings().map(points => {
+    List.filled_by(2 * points.size, i => (points[i / 2] + points[(i + 1) / 2 % points.size]) / 2.0)
+  })
+
+  Polygon { outline: rings[0], holes: rings[1..] }
+}
+
+// Grows a polygon on a small grid, by keeping each random change that leaves it valid.
+fn lattice(edit rng: Rng) -> Polygon {
+  var polygon = Polygon { outline: box(1, 1, 9, 9) }
+  for _ in 0..rng.below(80) {
+    changed = with_random_change(polygon, edit rng)
+    if model.is_valid(changed) { polygon = changed }
+  }
+
+  polygon
+}
+
+// Adds a point or a small hole on the grid. The result may not be valid.
+pub fn with_random_change(polygon: Polygon, edit rng: Rng) -> Polygon {
+  var rings = polygon.rings()
+  point = Point { x: F64(rng.below(11)), y: F64(rng.below(11)) }
+  if rng.below(6) == 0 {
+    rings.push(ring([0, 0, 1, 0, 0, 1]).map(offset => point + offset))
+  } else {
+    edit points = rings[rng.below(rings.size)]
+    if not points.has(point) { points.insert(rng.below(points.size), point) }
+    points.reverse()
+  }
+
+  Polygon { outline: rings[0], holes: rings[1..] }
+}
+
+// A row of towers, some of which have a window.
+fn skyline(edit rng: Rng) -> Polygon {
+  var polygon = solid([0, 0]), x = 0.0
+  for _ in 0..1 + rng.below(6) {
+    (width, height) = (F64(3 + rng.below(2)), F64(1 + rng.below(7)))
+    polygon.outline.extend(ring([x, height, x + width, height]))
+    if height > 2.0 and rng.below(2) == 0 { polygon.holes.push(box(x + 1.0, 1, x + 2.0, 2)) }
+    x += width
+  }
+
+  polygon.outline.push(Point { x, y: 0.0 })
+  polygon
+}
+
+// A regular polygon or star, perhaps with a hole in its middle.
+fn gear(edit rng: Rng) -> Polygon {
+  (teeth, depth) = (2 + rng.below(8), F64(rng.below(3)))
+  outline = round_ring(2 * teeth, angle => 5.0 + depth * (F64(teeth) * angle).cos())
+  holes = List.filled(rng.below(2), round_ring(3 + rng.below(6), _ => 1.0))
+  Polygon { outline, holes }
+}
+
+fn blob(edit rng: Rng) -> Polygon {
+  var polygon = Polygon { outline: round_ring(12 + rng.below(20), _ => 3.5 + 4.0 * rng.float()) }
+  for center in ring([-1.5, -1, 1.5, -1, 0, 1.5])[..rng.below(4)] {
+    hole = round_ring(3 + rng.below(6), _ => 0.1 + 1.3 * rng.float())
+    polygon.holes.push(hole.map(point => point + center))
+  }
+
+  polygon
+}

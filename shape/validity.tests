@@ -1,4 +1,6 @@
-import ../shapes { box, ring }
+import random
+import ../model
+import ../shapes { box, generated, ring, with_random_change }
 import ./polygon { Place, Polygon }
 
 fn check(outline: List<Point>, holes: List<List<Point>>) {
@@ -39,4 +41,17 @@ test "one bad hole is found among many" {
   expect check(box(0, 0, 60, 60), holes + [inside]) fails :hole_in_hole(37, _)
   across = box(1, 1, 8.5, 2).map(point => point + holes[host][0])
   expect check(box(0, 0, 60, 60), holes + [across]) fails :edges_meet(_, Place { ring: 37, .. })
+}
+
+test "a polygon is refused just when a check of every pair of edges refuses it" (seed: u32) {
+  var rng = random.new(seed)
+  valid = generated(:lattice, :untouched, seed)
+  for _ in 0..20 {
+    polygon = with_random_change(valid, edit rng)
+    if model.is_valid(polygon) {
+      expect check(polygon.outline, polygon.holes) succeeds
+    } else {
+      expect check(polygon.outline, polygon.holes) fails _
+    }
+  }
 }

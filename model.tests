@@ -1,0 +1,81 @@
+// Slow, plain geometry for the tests to compare with. It calls nothing of the package's.
+
+import ./shape/plane { Point }
+import ./shape/polygon { Polygon }
+
+pub data Edge { ring: Size, index: Size, start: Point, end: Point }
+
+pub fn ring_of(polygon: Polygon, ring: Size) -> [Point] {
+  if ring == 0 { polygon.outline } else { polygon.holes[ring - 1] }
+}
+
+pub fn edges(polygon: Polygon) -> List<Edge> {
+  var all = List<Edge>()
+  for ring in 0..=polygon.holes.size {
+    points = ring_of(polygon, ring)
+    for index, start in points {
+      all.push(Edge { ring, index, start, end: points[(index + 1) % points.size] })
+    }
+  }
+
+  all
+}
+
+pub fn Edge.nearest_to(self, point: Point) -> Point {
+  if @start == @end { return @start }
+
+  span = @end - @start
+  @start + span * ((point - @start).dot(span) / span.dot(span)).clamp(0.0, 1.0)
+}
+
+pub fn clearance(border: [Edge], point: Point) -> F64 {
+  var least = F64.infinity()
+  for edge in border {
+    least = min(least, (edge.nearest_to(point) - point).length())
+  }
+
+  least
+}
+
+pub fn is_inside(border: [Edge], point: Point) -> Bool {
+  crossings = border.count(edge => {
+    (a, b) = (edge.start - point, edge.end - point)
+    (a.y > 0.0) != (b.y > 0.0) and (a.cross(b) > 0.0) == (b.y > 0.0)
+  })
+
+  crossings % 2 == 1
+}
+
+// The coordinates have to be small whole numbers, with no point repeated at once.
+pub fn is_valid(polygon: Polygon) -> Bool {
+  border = edges(polygon)
+  for at, a in border {
+    for b in border[..at] {
+      apart = a.index - b.index
+      are_neighbors =
+        a.ring == b.ring and (apart == 1 or apart == ring_of(polygon, a.ring).size - 1)
+      touches = [a.holds(b.start), a.holds(b.end), b.holds(a.start), b.holds(a.end)]
+      if touches.count(it => it) > (if are_neighbors { 2 } else { 0 }) { return false }
+      if a.separates(b) and b.separates(a) { return false }
+    }
+  }
+
+  for at, hole in polygon.holes {
+    for ring in 0..=polygon.holes.size {
+      is_around = is_inside(border.filter(edge => edge.ring == ring), hole[0])
+      if ring != at + 1 and is_around != (ring == 0) { return false }
+    }
+  }
+
+  true
+}
+
+fn Edge.holds(self, point: Point) -> Bool {
+  (@start - point).cross(@end - point) == 0.0 and (@start - point).dot(@end - point) <= 0.0
+}
+
+// Says whether another edge's ends are on opposite sides of this one's line.
+pub fn Edge.separates(self, other: Edge) -> Bool {
+  span = @end - @start
+  span.cross(other.start - @start) * span.cross(other.end - @start) < 0.0
+}
