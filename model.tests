@@ -1,7 +1,7 @@
 // Slow, plain geometry for the tests to compare with. It calls nothing of the package's.
 
 import ./shape/plane { Point }
-import ./shape/polygon { Polygon }
+import ./shape/polygon { Place, Polygon, Side }
 
 pub data Edge { ring: Size, index: Size, start: Point, end: Point }
 
@@ -78,4 +78,16 @@ fn Edge.holds(self, point: Point) -> Bool {
 pub fn Edge.separates(self, other: Edge) -> Bool {
   span = @end - @start
   span.cross(other.start - @start) * span.cross(other.end - @start) < 0.0
+}
+
+// Returns the point of a named edge or corner that's nearest to another point.
+pub fn contact(polygon: Polygon, side: Side, point: Point) -> Point {
+  match side {
+    :corner(Place { ring, index }) => ring_of(polygon, ring)[index]
+    :edge(Place { ring, index }) => {
+      points = ring_of(polygon, ring)
+      end = points[(index + 1) % points.size]
+      Edge { ring, index, start: points[index], end }.nearest_to(point)
+    }
+  }
 }

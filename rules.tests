@@ -1,0 +1,35 @@
+// The rules in NOTES.md, as checks against the model.
+
+import ./axis/line { Line }
+import ./model
+import ./shape/polygon { Polygon }
+
+// What rounding alone may add to an error.
+pub fn rounding(polygon: Polygon) -> F64 {
+  1e-14 * (polygon.outline.map(point => point.max_abs_component()).max() else 0.0)
+}
+
+// Rules 1 and 2, at the line's points and between them.
+pub fn expect_down_the_middle(polygon: Polygon, line: Line, accuracy: F64) {
+  border = model.edges(polygon)
+  noise = rounding(polygon)
+  for at, sides in line.sides {
+    (start, end) = (line.points[at], line.points[at + 1])
+    for share in [0.0, 0.2, 0.5, 0.8, 1.0] {
+      position = start.position.mix(end.position, share)
+      half_width = start.half_width + (end.half_width - start.half_width) * share
+      if half_width > noise { expect model.is_inside(border, position) }
+
+      tolerance = if 0.0 < share < 1.0 { accuracy + noise } else { noise }
+      to_left = model.contact(polygon, sides.left, position) - position
+      to_right = model.contact(polygon, sides.right, position) - position
+      expect model.clearance(border, position).is_near(half_width, tolerance)
+      expect to_left.length().is_near(half_width, tolerance)
+      expect to_right.length().is_near(half_width, tolerance)
+
+      (heading, across) = (end.position - start.position, to_left - to_right)
+      expect sides.left != sides.right
+      expect heading.cross(across) >= -noise * (heading.length() + across.length())
+    }
+  }
+}
