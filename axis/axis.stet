@@ -1,0 +1,116 @@
+// The medial axis as a graph, and its pruning.
+//
+// The branches are kept in order of importance, and the nodes in the order that the branches reach
+// them. So pruning just shortens the two lists, and what's left keeps its numbers.
+
+import ./line { AxisPoint, Line }
+
+// A stretch of the axis from one fork or tip to the next.
+pub data Branch {
+  // The nodes at the start and end of its line. A side branch points away from the spine.
+  from: Size,
+  to: Size,
+  line: Line,
+  // How much shape a side branch accounts for: the area beyond a straight cut between the two
+  // points of the border that are nearest to its start. On the spine, it's infinite.
+  weight: F64,
+}
+
+pub type Axis {
+  pub readonly nodes: List<AxisPoint>,
+  pub readonly branches: List<Branch>,
+  // The spine is this many of the first branches.
+  pub readonly spine_size: Size,
+  pub readonly loop_count: Size,
+  // The area of the whole polygon.
+  pub readonly area: F64,
+}
+  claim @loop_count <= @spine_size <= @branches.size
+  claim @nodes.size + @loop_count == @branches.size + 1
+  claim every at, branch in @branches { is_in_place(branch, at, @spine_size, @loop_count) }
+  claim every at in @spine_size + 1..@branches.size {
+    @branches[at - 1].weight >= @branches[at].weight
+  }
+
+// First comes a tree that reaches every node of the spine, then the branches that close its loops,
+// and then the side branches. Each branch but those that close a loop leads to the next new node.
+pub fn is_in_place(branch: Branch, at: Size, spine_size: Size, loop_count: Size) -> Bool {
+  tree_size = spine_size - loop_count
+  if at < tree_size {
+    branch.from < branch.to and branch.to == at + 1
+  } else if at < spine_size {
+    branch.from <= tree_size and branch.to <= tree_size
+  } else {
+    branch.from < branch.to and branch.to == at + 1 - loop_count
+  }
+}
+
+internal fn Axis.new(
+  take nodes: List<AxisPoint>,
+  take branches: List<Branch>,
+  spine_size: Size,
+  loop_count: Size,
+  area: F64,
+) -> Axis {
+  require loop_count <= spine_size <= branches.size
+  require nodes.size + loop_count == branches.size + 1
+  require every at, branch in branches { is_in_place(branch, at, spine_size, loop_count) }
+  require every at in spine_size + 1..branches.size {
+    branches[at - 1].weight >= branches[at].weight
+  }
+
+  Axis { nodes, branches, spine_size, loop_count, area }
+}
+
+// Returns the axis without the side branches that account for less than this much area.
+pub fn Axis.pruned(self, min_area: F64) -> Axis {
+  require not min_area.is_nan()
+
+  claim result.is_start_of(self)
+  claim every at, branch in @branches {
+    (at < result.branches.size) == (at < @spine_size or branch.weight >= min_area)
+  }
+
+  var kept = @branches.size
+  while kept > @spine_size and not (@branches[kept - 1].weight >= min_area) {
+    decreases kept
+
+    kept -= 1
+  }
+
+  proof weights_fall(self, kept)
+  @first_branches(kept)
+}
+
+// Returns the axis without any of its side branches.
+pub fn Axis.spine(self) -> Axis {
+  claim result.is_start_of(self) and result.branches.size == @spine_size
+
+  @first_branches(@spine_size)
+}
+
+fn Axis.first_branches(self, count: Size) -> Axis {
+  proved require @spine_size <= count <= @branches.size
+
+  Axis { ..self, nodes: @nodes[..count + 1 - @loop_count], branches: @branches[..count] }
+}
+
+// Says that this axis has the other's spine, and its first nodes and branches just as they were.
+pub spec fn Axis.is_start_of(self, whole: Axis) -> Bool {
+  @spine_size == whole.spine_size
+    and @loop_count == whole.loop_count
+    and @branches.size <= whole.branches.size
+    and @nodes.size <= whole.nodes.size
+    and identical(@branches, whole.branches[..@branches.size])
+    and identical(@nodes, whole.nodes[..@nodes.size])
+}
+
+proof fn weights_fall(axis: Axis, count: Size) {
+  require count <= axis.branches.size
+
+  claim every at in axis.spine_size..count - 1 {
+    axis.branches[at].weight >= axis.branches[count - 1].weight
+  }
+
+  if count > 0 { weights_fall(axis, count - 1) }
+}
