@@ -3,7 +3,8 @@
 // The branches are kept in order of importance, and the nodes in the order that the branches reach
 // them. So pruning just shortens the two lists, and what's left keeps its numbers.
 
-import ./line { AxisPoint, Line }
+import ./chains { Link, chains_of }
+import ./line { AxisPoint, Line, line_along }
 
 // A stretch of the axis from one fork or tip to the next.
 pub data Branch {
@@ -87,6 +88,15 @@ pub fn Axis.spine(self) -> Axis {
   claim result.is_start_of(self) and result.branches.size == @spine_size
 
   @first_branches(@spine_size)
+}
+
+// Joins the branches wherever pruning has left just two at a node. So the spine of a shape without
+// holes is one line. An axis that's only a node gives a line of that one point.
+pub fn Axis.lines(self) -> List<Line> {
+  if @branches.is_empty() { return [Line { points: @nodes, sides: [] }] }
+
+  links = @branches.map(branch => Link { from: branch.from, to: branch.to })
+  chains_of(@nodes.size, links).map(chain => line_along(chain.steps, link => @branches[link].line))
 }
 
 fn Axis.first_branches(self, count: Size) -> Axis {

@@ -1,15 +1,22 @@
 import ../shape/plane { Point }
+import ../shape/polygon { Place }
+import ./line { Sides }
+
+fn node(number: Int) -> AxisPoint {
+  AxisPoint { position: Point { x: F64(number), y: 0.0 }, half_width: 1.0 }
+}
 
 // A loop at node 0 and a stem to node 1, with a side branch at each, one of which goes on.
 fn sample() -> Axis {
-  point = AxisPoint { position: Point.zero(), half_width: 1.0 }
+  place = Place { ring: 0, index: 0 }
+  sides = Sides { left: :edge(place), right: :corner(place) }
   endless = F64.infinity()
   links = [(0, 1, endless), (0, 0, endless), (1, 2, 5.0), (0, 3, 2.0), (2, 4, 2.0)]
   branches = links.map(((from, to, weight)) => {
-    Branch { from, to, weight, line: Line { points: [point], sides: [] } }
+    Branch { from, to, weight, line: Line { points: [node(from), node(to)], sides: [sides] } }
   })
 
-  Axis.new(List.filled(5, point), branches, spine_size: 2, loop_count: 1, area: 20.0)
+  Axis.new(List.filled_by(5, node), branches, spine_size: 2, loop_count: 1, area: 20.0)
 }
 
 fn sizes_after(min_area: F64) -> (Int, Int) {
@@ -26,3 +33,18 @@ test sizes_after {
 }
 
 expect sample().spine() == sample().pruned(F64.infinity())
+
+fn Axis.routes(self) -> Text {
+  "{@lines().map(line => line.points.map(point => point.position.x))}"
+}
+
+test "lines run on through the nodes that are no longer forks" {
+  expect sample().routes() == "[[0, 1, 2, 4], [0, 0], [0, 3]]"
+  expect sample().pruned(3.0).routes() == "[[0, 1, 2], [0, 0]]"
+  expect Axis.new([node(7)], [], 0, 0, 1.0).routes() == "[[7]]"
+}
+
+test "a reversed line swaps its sides" {
+  line = sample().branches[0].line.reversed()
+  expect line.points == [node(1), node(0)] and line.sides[0].left is :corner(_)
+}

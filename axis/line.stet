@@ -2,6 +2,7 @@
 
 import ../shape/plane { Point }
 import ../shape/polygon { Side }
+import ./chains { Step }
 
 pub data AxisPoint { position: Point, half_width: F64 }
 
@@ -10,3 +11,23 @@ pub data Sides { left: Side, right: Side }
 
 // `sides[i]` is for the step from `points[i]` to `points[i + 1]`.
 pub data Line { points: List<AxisPoint>, sides: List<Sides> } where points.size == sides.size + 1
+
+pub fn Line.reversed(self) -> Line {
+  sides = @sides.reversed().map(each => Sides { left: each.right, right: each.left })
+  Line { points: @points.reversed(), sides }
+}
+
+// Joins the lines of links that follow one another.
+internal fn line_along(steps: [Step], line_of: fn(Size) -> Line) -> Line {
+  require not steps.is_empty()
+
+  var points = List<AxisPoint>(), sides = List<Sides>()
+  for step in steps {
+    line = if step.is_backward { line_of(step.link).reversed() } else { line_of(step.link) }
+    points.truncate(sides.size)  // This line starts with the last one's final point.
+    points.extend(line.points)
+    sides.extend(line.sides)
+  }
+
+  Line { points, sides }
+}
