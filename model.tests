@@ -91,3 +91,16 @@ pub fn contact(polygon: Polygon, side: Side, point: Point) -> Point {
     }
   }
 }
+
+pub fn ring_area(points: [Point]) -> F64 {
+  var twice = 0.0
+  for at in 2..points.size {
+    twice += (points[at - 1] - points[0]).cross(points[at] - points[0])
+  }
+
+  twice.abs() / 2.0
+}
+
+pub fn area(polygon: Polygon) -> F64 {
+  ring_area(polygon.outline) - polygon.holes.sum(hole => ring_area(hole))
+}

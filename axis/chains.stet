@@ -7,6 +7,10 @@ pub data Step { link: Size, from: Size, to: Size, is_backward: Bool }
 
 pub data Chain { from: Size, to: Size, steps: List<Step> }
 
+pub fn Step.reversed(self) -> Step {
+  Step { link: @link, from: @to, to: @from, is_backward: not @is_backward }
+}
+
 // Lists the steps that lead away from each node.
 pub fn exits_of(node_count: Size, links: [Link]) -> List<List<Step>> {
   var exits = List.filled(node_count, List<Step>())
