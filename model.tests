@@ -104,3 +104,19 @@ pub fn ring_area(points: [Point]) -> F64 {
 pub fn area(polygon: Polygon) -> F64 {
   ring_area(polygon.outline) - polygon.holes.sum(hole => ring_area(hole))
 }
+
+// Finds the largest disc that rests on the middle of an edge, by bisection.
+pub fn center_of_disc_on(border: [Edge], edge: Edge, noise: F64) -> Point {
+  (middle, span) = ((edge.start + edge.end) / 2.0, edge.end - edge.start)
+  left = span.perpendicular() / span.length()
+  inward = if is_inside(border, middle + left * 1e-5) { left } else { -left }
+
+  var low = 0.0, high = 100.0
+  for _ in 0..25 {
+    radius = (low + high) / 2.0
+    fits = clearance(border, middle + inward * radius) >= radius - noise
+    if fits { low = radius } else { high = radius }
+  }
+
+  middle + inward * low
+}

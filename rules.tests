@@ -1,5 +1,7 @@
 // The rules in NOTES.md, as checks against the model.
 
+import graph
+import ./axis/axis { Axis }
 import ./axis/line { Line }
 import ./model
 import ./shape/polygon { Polygon }
@@ -31,5 +33,35 @@ pub fn expect_down_the_middle(polygon: Polygon, line: Line, accuracy: F64) {
       expect sides.left != sides.right
       expect heading.cross(across) >= -noise * (heading.length() + across.length())
     }
+  }
+}
+
+// Rules 3 and 4. A graph in one piece has a loop for each branch beyond those of a tree.
+pub fn expect_whole(polygon: Polygon, axis: Axis) {
+  var pieces = graph.UnionFind.new(), loops = 0
+  for branch in axis.branches {
+    expect branch.line.points.first() == axis.nodes[branch.from]
+    expect branch.line.points.last() == axis.nodes[branch.to]
+    if not pieces.union(branch.from, branch.to) { loops += 1 }
+  }
+
+  for node in 0..axis.nodes.size { expect pieces.find(node) == pieces.find(0) }
+  expect loops == polygon.holes.size and axis.loop_count == loops
+}
+
+// The rest of rule 3. Grows a disc from the middle of each edge until it touches something else,
+// and expects the graph to pass through its center.
+pub fn expect_nothing_missing(polygon: Polygon, axis: Axis, accuracy: F64) {
+  border = model.edges(polygon)
+  steps = axis.branches.flat_map(branch => {
+    points = branch.line.points.map(point => point.position)
+    List.filled_by(points.size - 1, index => {
+      model.Edge { ring: 0, index, start: points[index], end: points[index + 1] }
+    })
+  })
+
+  for edge in border.filter(edge => edge.start != edge.end) {
+    center = model.center_of_disc_on(border, edge, rounding(polygon))
+    expect model.clearance(steps, center) <= accuracy + 1e-3
   }
 }

@@ -31,10 +31,7 @@ internal fn flatten(border: Border, discs: [Disc], arc: Arc, accuracy: F64) -> L
   curve.extend(edit path, end, accuracy)
 
   sides = Sides { left: border.sites[arc.left].side, right: border.sites[arc.right].side }
-  Line {
-    points: path.map(disc => AxisPoint { position: disc.center, half_width: disc.radius }),
-    sides: List.filled(path.size - 1, sides),
-  }
+  Line { points: path.map(AxisPoint.of), sides: List.filled(path.size - 1, sides) }
 }
 
 fn curve_of(border: Border, arc: Arc) -> Curve {

@@ -1,6 +1,6 @@
 // A polyline down the middle of a shape.
 
-import ../shape/plane { Point }
+import ../shape/plane { Disc, Point }
 import ../shape/polygon { Side }
 import ./chains { Step }
 
@@ -12,9 +12,18 @@ pub data Sides { left: Side, right: Side }
 // `sides[i]` is for the step from `points[i]` to `points[i + 1]`.
 pub data Line { points: List<AxisPoint>, sides: List<Sides> } where points.size == sides.size + 1
 
+internal fn AxisPoint.of(disc: Disc) -> AxisPoint {
+  AxisPoint { position: disc.center, half_width: disc.radius }
+}
+
 pub fn Line.reversed(self) -> Line {
   sides = @sides.reversed().map(each => Sides { left: each.right, right: each.left })
   Line { points: @points.reversed(), sides }
+}
+
+// Turns a link's line to run the way that a step takes that link.
+internal fn Line.facing(take self, step: Step) -> Line {
+  if step.is_backward { @reversed() } else { self }
 }
 
 // Joins the lines of links that follow one another.
@@ -23,7 +32,7 @@ internal fn line_along(steps: [Step], line_of: fn(Size) -> Line) -> Line {
 
   var points = List<AxisPoint>(), sides = List<Sides>()
   for step in steps {
-    line = if step.is_backward { line_of(step.link).reversed() } else { line_of(step.link) }
+    line = line_of(step.link).facing(step)
     points.truncate(sides.size)  // This line starts with the last one's final point.
     points.extend(line.points)
     sides.extend(line.sides)

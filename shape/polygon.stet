@@ -23,6 +23,7 @@ pub type Problem =
   | edges_meet(Place, Place)
   | hole_outside(Size)
   | hole_in_hole(Size, Size)
+  | accuracy_too_fine(F64)
 
 Problem is Shown {
   fn text(self) -> Text {
@@ -33,6 +34,7 @@ Problem is Shown {
       :edges_meet(a, b) => "edge {a.index} of ring {a.ring} meets edge {b.index} of ring {b.ring}"
       :hole_outside(ring) => "ring {ring} is a hole, but isn't inside the outline"
       :hole_in_hole(inner, outer) => "ring {inner} is inside ring {outer}, and both are holes"
+      :accuracy_too_fine(finest) => "the accuracy has to be at least {finest} for this polygon"
     }
   }
 }

@@ -1,0 +1,123 @@
+import ./model
+import ./rules
+import ./shapes { Family, Treatment, box, generated, letter_l, moved, round_ring, solid }
+
+// Returns the tips of the spine, rounded and sorted.
+fn spine_tips(polygon: Polygon) -> Text {
+  spine = medial_axis(polygon, 0.01).spine()
+  var tips = List<(F64, F64)>()
+  for at, node in spine.nodes {
+    degree = spine.branches.sum(branch => Int(branch.from == at) + Int(branch.to == at))
+    rounded = node.position.map(value => value.round_to(1) + 0.0)
+    if degree <= 1 { tips.push((rounded.x, rounded.y)) }
+  }
+
+  "{tips.sorted_by(tip => tip)}"
+}
+
+test "a rectangle's spine runs between its long edges" {
+  spine = medial_axis(Polygon { outline: box(0, 0, 10, 2) }, 0.01).spine()
+  [found] = spine.lines() else panic("expected one line")
+  eastward = if found.points[0].position.x < 5.0 { found } else { found.reversed() }
+
+  expect eastward.points.map(point => point.position) == shapes.ring([1, 1, 9, 1])
+  expect eastward.points.all(point => point.half_width == 1.0)
+  (top, bottom) = (Place { ring: 0, index: 2 }, Place { ring: 0, index: 0 })
+  expect eastward.sides == [Sides { left: :edge(top), right: :edge(bottom) }]
+}
+
+test "the spine stops short of a blunt end, and runs into a sharp one" {
+  expect spine_tips(letter_l()) == "[(1, 9), (9, 1)]"
+  expect spine_tips(solid([0, -1, 20, 0, 0, 1])) == "[(1, 0), (20, 0)]"
+  expect spine_tips(Polygon { outline: box(0, 0, 2.4, 2) }) == "[(1, 1), (1.4, 1)]"
+}
+
+test "the spine takes the two largest arms" {
+  tee = solid([-9, 0, 3, 0, 3, 2, 1, 2, 1, 7, -1, 7, -1, 2, -9, 2])
+  expect spine_tips(tee) == "[(-8, 1), (0, 6)]"
+}
+
+test "a thin tail counts for more than a large corner" {
+  kite = solid([-9, -9, 9, -9, 9, -0.1, 30, -0.1, 30, 0.1, 9, 0.1, 9, 9, -9, 9])
+  expect spine_tips(kite) == "[(0, 0), (29.9, 0)]"
+}
+
+test "a regular polygon's spine is its center" {
+  outline = round_ring(each(3, 4, 5, 6, 64, 301), _ => 1.0)
+  for line in medial_axis(Polygon { outline }, 0.01).spine().lines() {
+    expect line.points.all(point => point.position.length() < 1e-9)
+  }
+}
+
+test "a frame's spine is one loop, and a river with an island keeps its ends" {
+  frame = Polygon { outline: box(0, 0, 9, 9), holes: [box(2, 2, 7, 7)] }
+  [loop_line] = medial_axis(frame, 0.01).spine().lines() else panic("expected one line")
+  expect loop_line.points.first() == loop_line.points.last()
+
+  river = Polygon { outline: box(0, 0, 40, 4), holes: [box(10, 1, 12, 3)] }
+  expect spine_tips(river) == "[(2, 2), (38, 2)]"
+}
+
+test "the graph follows the rules, however it's pruned" (seed: u32) {
+  polygon = generated(each(Family.all), each(Treatment.all), seed)
+  whole = medial_axis(polygon, 0.02)
+  for line in whole.lines() { rules.expect_down_the_middle(polygon, line, 0.02) }
+  rules.expect_nothing_missing(polygon, whole, 0.02)
+  expect whole.pruned(0.0) == whole
+
+  var weaker = whole
+  for min_area in [0.0, 1e-9, 0.3, 2.0, 10.0, F64.infinity()] {
+    pruned = whole.pruned(min_area)
+    rules.expect_whole(polygon, pruned)
+    expect pruned.branches.all(branch => weaker.branches.has(branch))
+    weaker = pruned
+  }
+
+  expect weaker == whole.spine()
+  for line in weaker.lines() { rules.expect_down_the_middle(polygon, line, 0.02) }
+  if polygon.holes.is_empty() { expect weaker.lines().size == 1 }
+}
+
+test "a side branch weighs what a cut across its start takes off" (seed: u32) {
+  // These families' rings all run counterclockwise.
+  polygon = generated(each(Family.gear, :blob), each(Treatment.untouched, :turned), seed)
+  whole = medial_axis(polygon, 0.1)
+  for branch in whole.branches[whole.spine_size..] {
+    (start, sides) = (whole.nodes[branch.from].position, branch.line.sides[0])
+    is_in_hole = sides.left.place().ring > 0
+    (first, last) = if is_in_hole { (sides.left, sides.right) } else { (sides.right, sides.left) }
+    var piece = [last, first].map(side => model.contact(polygon, side, start))
+    points = model.ring_of(polygon, first.place().ring)
+    var index = first.place().index
+    while index != last.place().index {
+      index = (index + 1) % points.size
+      piece.push(points[index])
+    }
+
+    expect branch.weight.is_near(model.ring_area(piece), 1e-9)
+  }
+}
+
+test "a huge or tiny shape has the same graph" (seed: u32) {
+  polygon = generated(:lattice, :untouched, seed)
+  scale = 1.0.ldexp(each(-300, 300))
+  plain = medial_axis(polygon, 0.1)
+  scaled = medial_axis(moved(polygon, point => point * scale), 0.1 * scale)
+  expect scaled.branches.size == plain.branches.size
+  for node in scaled.nodes {
+    expect plain.nodes.any(twin => plane.distance(twin.position, node.position / scale) < 1e-12)
+  }
+}
+
+test "an accuracy that floats can't meet is refused" {
+  expect medial_axis(letter_l(), each(0.0, -1.0, F64.nan(), 9e-12)) fails :accuracy_too_fine(_)
+}
+
+test "a bad polygon is refused in plain words" {
+  _ = medial_axis(solid([0, 0, 2, 2, 2, 0, 0, 2]), 0.1) catch problem {
+    expect "{problem}" == "edge 0 of ring 0 meets edge 2 of ring 0"
+    return
+  }
+
+  panic("a bow tie was traced")
+}
