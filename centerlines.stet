@@ -6,6 +6,7 @@ pub module
 import ./axis/assemble { assemble }
 import ./axis/axis
 import ./axis/line as lines
+import ./axis/necks
 import ./shape/border { Border }
 import ./shape/plane
 import ./shape/polygon as polygons
@@ -23,6 +24,7 @@ pub type Branch = axis.Branch
 pub type Line = lines.Line
 pub type AxisPoint = lines.AxisPoint
 pub type Sides = lines.Sides
+pub type Neck = necks.Neck
 
 // Traces the places inside a polygon that are equally near two parts of its border. The accuracy is
 // a distance: how far the polylines and their half-widths may be from the true curves.

@@ -6,6 +6,7 @@ import ./axis { Axis, Branch }
 import ./chains { Step }
 import ./flatten { flatten }
 import ./line { AxisPoint, line_along }
+import ./necks { necks_of }
 import ./network { Network }
 import ./spine { Spine }
 
@@ -31,7 +32,8 @@ pub fn assemble(border: Border, skeleton: Skeleton, accuracy: F64) -> Axis {
   }
 
   nodes = node_of_disc.keys().map(disc => AxisPoint.of(discs[disc]))
-  Axis.new(nodes, branches, tree.size + loop_ends.size, loop_ends.size, network.area())
+  necks = necks_of(nodes, branches, border.rounding()).filter(neck => neck.half_width < accuracy)
+  Axis.new(nodes, branches, tree.size + loop_ends.size, loop_ends.size, network.area(), necks)
 }
 
 // Walks every strand of the spine once. Returns the steps that reached a new node, and those that

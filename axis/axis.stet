@@ -5,6 +5,7 @@
 
 import ./chains { Link, chains_of }
 import ./line { AxisPoint, Line, line_along }
+import ./necks { Neck }
 
 // A stretch of the axis from one fork or tip to the next.
 pub data Branch {
@@ -25,6 +26,8 @@ pub type Axis {
   pub readonly loop_count: Size,
   // The area of the whole polygon.
   pub readonly area: F64,
+  // The whole polygon's necks whose half-width is less than the accuracy, narrowest first.
+  pub readonly unresolved_necks: List<Neck>,
 }
   claim @loop_count <= @spine_size <= @branches.size
   claim @nodes.size + @loop_count == @branches.size + 1
@@ -52,6 +55,7 @@ internal fn Axis.new(
   spine_size: Size,
   loop_count: Size,
   area: F64,
+  take unresolved_necks: List<Neck>,
 ) -> Axis {
   require loop_count <= spine_size <= branches.size
   require nodes.size + loop_count == branches.size + 1
@@ -60,7 +64,7 @@ internal fn Axis.new(
     branches[at - 1].weight >= branches[at].weight
   }
 
-  Axis { nodes, branches, spine_size, loop_count, area }
+  Axis { nodes, branches, spine_size, loop_count, area, unresolved_necks }
 }
 
 // Returns the axis without the side branches that account for less than this much area.

@@ -16,7 +16,14 @@ fn sample() -> Axis {
     Branch { from, to, weight, line: Line { points: [node(from), node(to)], sides: [sides] } }
   })
 
-  Axis.new(List.filled_by(5, node), branches, spine_size: 2, loop_count: 1, area: 20.0)
+  Axis.new(
+    List.filled_by(5, node),
+    branches,
+    spine_size: 2,
+    loop_count: 1,
+    area: 20.0,
+    unresolved_necks: [],
+  )
 }
 
 fn sizes_after(min_area: F64) -> (Int, Int) {
@@ -41,7 +48,7 @@ fn Axis.routes(self) -> Text {
 test "lines run on through the nodes that are no longer forks" {
   expect sample().routes() == "[[0, 1, 2, 4], [0, 0], [0, 3]]"
   expect sample().pruned(3.0).routes() == "[[0, 1, 2], [0, 0]]"
-  expect Axis.new([node(7)], [], 0, 0, 1.0).routes() == "[[7]]"
+  expect Axis.new([node(7)], [], 0, 0, 1.0, []).routes() == "[[7]]"
 }
 
 test "a reversed line swaps its sides" {

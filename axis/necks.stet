@@ -1,0 +1,54 @@
+// Finds the necks of a shape: the places from which it widens in both directions.
+
+import graph { UnionFind }
+import ../shape/plane { Point }
+import ./axis { Branch }
+import ./line { AxisPoint, Sides }
+
+// A neck's narrowest point, and the parts of the border that face each other there.
+pub data Neck { position: Point, half_width: F64, sides: Sides }
+
+// A step of a branch's line. The ends are numbered over all the points of all the lines.
+type Passage { from: Size, to: Size, narrow_end: Neck }
+
+// Returns the necks, narrowest first. A stretch of even width is one neck, and a change of width
+// that's within `rounding` doesn't count.
+//
+// It opens the passages from the widest down. A neck is one that joins two wider regions, or that
+// closes a loop.
+internal fn necks_of(nodes: [AxisPoint], branches: [Branch], rounding: F64) -> List<Neck> {
+  // At first each point is a region of its own.
+  var widest = nodes.map(node => node.half_width), passages = List<Passage>()
+  for branch in branches {
+    var from = branch.from
+    for at, sides in branch.line.sides {
+      (start, end) = (branch.line.points[at], branch.line.points[at + 1])
+      is_last = at == branch.line.sides.size - 1
+      to = if is_last { branch.to } else { widest.size }
+      if not is_last { widest.push(end.half_width) }
+
+      AxisPoint { position, half_width } = if start.half_width < end.half_width {
+        start
+      } else {
+        end
+      }
+
+      passages.push(Passage { from, to, narrow_end: Neck { position, half_width, sides } })
+      from = to
+    }
+  }
+
+  passages.sort_by(passage => passage.narrow_end.half_width)
+
+  var regions = UnionFind.new(), necks = List<Neck>()
+  for Passage { from, to, narrow_end } in reverse passages {
+    (behind, ahead) = (widest[regions.find(from)], widest[regions.find(to)])
+    closes_loop = not regions.union(from, to)
+    widest[regions.find(from)] = max(behind, ahead)
+    if closes_loop or min(behind, ahead) > narrow_end.half_width + rounding {
+      necks.push(narrow_end)
+    }
+  }
+
+  necks.reversed()
+}
