@@ -1,0 +1,85 @@
+// Traces large and awkward polygons, checks each graph as a whole, and prints how long it took.
+// An argument sets the number of points.
+
+import centerlines { Point, Polygon, medial_axis }
+import math { tau }
+import random
+
+type Shape = coast | ellipse | circle | star | spiral | islands | stairs | turned_strip
+
+fn main() {
+  count = if Env.args() is [arg] { arg.to_int() else panic("expected a number") } else { 4_000 }
+  for shape in Shape.all {
+    polygon = polygon_of(shape, count)
+    start = Clock.monotonic()
+    axis = medial_axis(polygon, 0.01)
+    Log.line("{shape}: {axis.branches.size} branches in {(Clock.monotonic() - start).ms()} ms")
+
+    area = ring_area(polygon.outline) - polygon.holes.sum(hole => ring_area(hole))
+    if not axis.area.is_near(area, area * 1e-9) { panic("the graph doesn't cover the shape") }
+    if axis.spine().loop_count != polygon.holes.size { panic("a hole has no loop") }
+  }
+}
+
+fn polygon_of(shape: Shape, count: Size) -> Polygon {
+  var rng = random.new(1)
+  outline = match shape {
+    :coast => round_ring(count, angle => coast_radius(angle) + rng.float())
+    :ellipse => round_ring(count, _ => 1000.0).map(point => Point { ..point, y: point.y / 3.0 })
+    :circle => round_ring(count, _ => 1000.0)
+    :star => round_ring(count, _ => 100.0 + 900.0 * rng.float())
+    :spiral =>
+      band(count, (along, side) => heading(along.sqrt()) * (4.0 + along.sqrt() + 3.0 * side))
+    :stairs => band(count, (along, side) => {
+      Point { x: (along / 2.0).ceil() - 3.0 * side, y: (along / 2.0).floor() + 3.0 * side }
+    })
+    :turned_strip =>
+      band(count, (along, side) => Point { x: along, y: 5.0 * side }.rotate(heading(1.0)))
+    :islands => return islands(count / 4)
+  }
+
+  Polygon { outline }
+}
+
+// Bays within bays.
+fn coast_radius(angle: F64) -> F64 {
+  var radius = 20_000.0
+  for level in 1..14 {
+    radius += 9_000.0 * (2.0.powi(level) * angle + F64(level)).sin() / 1.8.powi(level)
+  }
+
+  radius
+}
+
+// A grid of diamonds, in which nearly every fork is a tie.
+fn islands(count: Size) -> Polygon {
+  across = count.isqrt()
+  diamond = [(1.0, 0.0), (0.0, 1.0), (-1.0, 0.0), (0.0, -1.0)].map(((x, y)) => Point { x, y })
+  holes = List.filled_by(across * across, i => {
+    diamond.map(point => point + Point { x: F64(i % across), y: F64(i / across) } * 3.0 + 2.0)
+  })
+
+  square = [(0.0, 0.0), (1.0, 0.0), (1.0, 1.0), (0.0, 1.0)]
+  Polygon { outline: square.map(((x, y)) => Point { x, y } * F64(3 * across + 1)), holes }
+}
+
+// A ring that goes out along side 0 of a band, and back along side 1.
+fn band(count: Size, point_at: fn(F64, F64) -> Point) -> List<Point> {
+  out = List.filled_by(count / 2, i => point_at(F64(i), 0.0))
+  out + List.filled_by(count / 2, i => point_at(F64(i), 1.0)).reversed()
+}
+
+fn round_ring(count: Size, radius: fn(F64) -> F64) -> List<Point> {
+  List.filled_by(count, i => {
+    angle = tau * F64(i) / F64(count)
+    heading(angle) * radius(angle)
+  })
+}
+
+fn heading(angle: F64) -> Point { Point { x: angle.cos(), y: angle.sin() } }
+
+fn ring_area(points: [Point]) -> F64 {
+  var twice = 0.0
+  for at, point in points { twice += point.cross(points[(at + 1) % points.size] - point) }
+  twice.abs() / 2.0
+}
