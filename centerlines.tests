@@ -1,3 +1,4 @@
+import random
 import ./model
 import ./rules
 import ./shapes { Family, Treatment, box, generated, letter_l, moved, round_ring, solid }
@@ -106,6 +107,73 @@ test "a huge or tiny shape has the same graph" (seed: u32) {
   expect scaled.branches.size == plain.branches.size
   for node in scaled.nodes {
     expect plain.nodes.any(twin => plane.distance(twin.position, node.position / scale) < 1e-12)
+  }
+}
+
+// Some of these polygons are spoiled by the rounding that makes them awkward, and are refused.
+fn expect_rules_if_valid(polygon: Polygon, accuracy: F64) {
+  whole = medial_axis(polygon, accuracy) catch problem {
+    expect problem is :edges_meet(_, _) | :hole_outside(_) | :hole_in_hole(_, _)
+    return
+  }
+
+  rules.expect_whole(polygon, whole)
+  for line in whole.lines() { rules.expect_down_the_middle(polygon, line, accuracy) }
+  expect whole.area.is_near(model.area(polygon), 1e-9)
+}
+
+test "edges as short as a float's last place follow the rules" (seed: u32) {
+  var rng = random.new(seed)
+  rings = generated(each(Family.all), :untouched, seed).rings().map(points => {
+    var stuttered = List<Point>()
+    for at, point in points {
+      share = [0.0, 1e-300, 3e-16, 1e-15, 1e-12][rng.below(5)]
+      stuttered.extend([point, point.mix(points[(at + 1) % points.size], share)])
+    }
+
+    stuttered
+  })
+
+  expect_rules_if_valid(Polygon { outline: rings[0], holes: rings[1..] }, 0.01)
+}
+
+test "rings that miss each other by next to nothing follow the rules" (seed: u32) {
+  var rng = random.new(seed)
+  valid = generated(:lattice, :untouched, seed)
+  for _ in 0..8 {
+    jitter = [2e-15, 1e-13, 1e-8][rng.below(3)]
+    touching = shapes.with_random_change(valid, edit rng)
+    polygon = moved(touching, point => point + Point { x: rng.float(), y: rng.float() } * jitter)
+    expect_rules_if_valid(polygon, 0.01)
+  }
+}
+
+test "a shape that's only a few last places wide follows the rules" (seed: u32) {
+  speck = moved(generated(:lattice, :untouched, seed), point => point * F64.epsilon() + 1.0)
+  rules.expect_whole(speck, medial_axis(speck, 0.01))
+}
+
+test "one disc can touch many corners at once" {
+  var on_circle = List<Point>()
+  for x in -65..=65 {
+    for y in -65..=65 {
+      if x * x + y * y == 65 * 65 { on_circle.push(Point { x: F64(x), y: F64(y) }) }
+    }
+  }
+
+  on_circle.sort_by(point => point.y.atan2(point.x))
+  var outline = List<Point>()
+  for at, point in on_circle { outline.extend([point, point + on_circle[(at + 1) % 36]]) }
+
+  whole = medial_axis(Polygon { outline }, 0.1)
+  expect whole.nodes[0].half_width.is_near(65.0, 1e-12)
+  expect whole.branches.size == 36 and whole.branches.all(branch => branch.from == 0)
+}
+
+test "the finest accuracy is met" {
+  polygon = solid([0, 0, 8, 0, 8, 2.01, 4, 2, 0, 2.01])
+  for line in medial_axis(polygon, 8e-12).lines() {
+    rules.expect_down_the_middle(polygon, line, 8e-12)
   }
 }
 

@@ -22,7 +22,7 @@ pub fn edges(polygon: Polygon) -> List<Edge> {
 }
 
 pub fn Edge.nearest_to(self, point: Point) -> Point {
-  if @start == @end { return @start }
+  if (@end - @start).length_squared() == 0.0 { return @start }
 
   span = @end - @start
   @start + span * ((point - @start).dot(span) / span.dot(span)).clamp(0.0, 1.0)
