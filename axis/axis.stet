@@ -36,6 +36,8 @@ pub type Axis {
     @branches[at - 1].weight >= @branches[at].weight
   }
 
+Axis is Equal
+
 // First comes a tree that reaches every node of the spine, then the branches that close its loops,
 // and then the side branches. Each branch but those that close a loop leads to the next new node.
 pub fn is_in_place(branch: Branch, at: Size, spine_size: Size, loop_count: Size) -> Bool {
@@ -71,6 +73,7 @@ internal fn Axis.new(
 pub fn Axis.pruned(self, min_area: F64) -> Axis {
   require not min_area.is_nan()
 
+  claim never panics
   claim result.is_start_of(self)
   claim every at, branch in @branches {
     (at < result.branches.size) == (at < @spine_size or branch.weight >= min_area)
@@ -89,6 +92,7 @@ pub fn Axis.pruned(self, min_area: F64) -> Axis {
 
 // Returns the axis without any of its side branches.
 pub fn Axis.spine(self) -> Axis {
+  claim never panics
   claim result.is_start_of(self) and result.branches.size == @spine_size
 
   @first_branches(@spine_size)

@@ -45,6 +45,7 @@ fn curve_of(border: Border, arc: Arc) -> Curve {
 }
 
 // Carries the path on to `end`, halving each step until it's close enough to the curve.
+// allow(may-not-terminate): The error shrinks with the step, and the accuracy is above rounding.
 fn Curve.extend(self, edit path: List<Disc>, end: Disc, accuracy: F64) {
   start = path[path.size - 1]
   middle = @halfway(start, end)

@@ -21,8 +21,9 @@ pub fn Dyadic.sign(self) -> Int { @digits.sign() }
 pub fn Dyadic.negated(self) -> Dyadic { Dyadic { digits: @digits.neg(), exponent: @exponent } }
 
 pub fn Dyadic.plus(self, other: Dyadic) -> Dyadic {
-  if @exponent > other.exponent { return other.plus(self) }
-  Dyadic { digits: @digits.add(other.digits.shl(other.exponent - @exponent)), exponent: @exponent }
+  exponent = min(@exponent, other.exponent)
+  digits = @digits.shl(@exponent - exponent).add(other.digits.shl(other.exponent - exponent))
+  Dyadic { digits, exponent }
 }
 
 pub fn Dyadic.times(self, other: Dyadic) -> Dyadic {

@@ -23,6 +23,7 @@ pub Exact is Real {
 
   fn minus(self, other: Exact) -> Exact { @plus(other.negated()) }
 
+  // allow(may-not-terminate): Each level has one root fewer.
   fn times(self, other: Exact) -> Exact {
     match pair_up(self, other) {
       :both_plain(a, b) => :plain(a.times(b))
@@ -107,6 +108,7 @@ fn Surd.norm(self) -> Exact {
   @base.times(@base).minus(@factor.times(@factor).times(@radicand))
 }
 
+// allow(may-not-terminate): Each level has one root fewer.
 fn sign_of(number: Exact) -> Int {
   match number {
     :plain(value) => value.sign()
@@ -119,6 +121,7 @@ fn sign_of(number: Exact) -> Int {
 }
 
 // Terms of opposite signs are never added, so the answer is close however nearly they cancel.
+// allow(may-not-terminate): Each level has one root fewer.
 fn rounded(number: Exact) -> Dyadic {
   match number {
     :plain(value) => value

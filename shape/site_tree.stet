@@ -3,7 +3,6 @@
 // Each group of sites is bounded by a capsule and not a box, since a capsule stays tight around a
 // stretch of a smooth border, whichever way it runs.
 
-import arrays
 import ./border { Border, Run, relative_rounding }
 import ./plane { Disc, Point, Segment, distance, unit }
 
@@ -29,6 +28,7 @@ pub fn SiteTree.new(border: Border) -> SiteTree {
   tree
 }
 
+// allow(may-not-terminate): Each call has half of the run.
 fn SiteTree.add_run(edit self, border: Border, sites: Run) -> Size {
   if sites.first == sites.last {
     bounds = Capsule { core: border.sites[sites.first].segment, radius: 0.0 }
@@ -41,6 +41,7 @@ fn SiteTree.add_run(edit self, border: Border, sites: Run) -> Size {
 }
 
 // Gathers clusters by halving them across the direction in which they're most spread out.
+// allow(may-not-terminate): Each call has half of the members, and at least one.
 fn SiteTree.add_group(edit self, edit members: [Size]) -> Size {
   if members.size == 1 { return members[0] }
 
@@ -90,17 +91,18 @@ fn Capsule.reach_from(self, segment: Segment) -> F64 {
 // The convex hull of two discs.
 pub type Hull { ends: [Disc; 2], flank_normals: [Point; 2] }
 
-// The hull is grown a little, so that rounding can't hide a site that touches it.
 pub fn Hull.new(border: Border, first: Disc, second: Disc) -> Hull {
-  ends = arrays.map([first, second], disc => {
-    slack = border.rounding() + relative_rounding * disc.radius.abs()
-    Disc { ..disc, radius: disc.radius + 4.0 * slack }
-  })
-
+  ends = [padded(border, first), padded(border, second)]
   span = second.center - first.center
   taper = first.radius - second.radius
   across = span.perpendicular() * max(span.length_squared() - taper * taper, 0.0).sqrt()
   Hull { ends, flank_normals: [unit(span * taper + across), unit(span * taper - across)] }
+}
+
+// Grows a disc a little, so that rounding can't hide a site that touches it.
+fn padded(border: Border, disc: Disc) -> Disc {
+  slack = border.rounding() + relative_rounding * disc.radius.abs()
+  Disc { ..disc, radius: disc.radius + 4.0 * slack }
 }
 
 pub fn Hull.of_segment(border: Border, segment: Segment) -> Hull {
