@@ -65,7 +65,7 @@ fn lake() -> Polygon {
     Point { x, y: 200.0 + 45.0 * (x / 55.0).sin() + width * angle.sin() }
   })
 
-  Polygon { outline, holes: [arc(Point { x: 215.0, y: 193.5 }, 16.0, 0.0, 0.95 * tau)] }
+  Polygon { outline, holes: [arc(Point { x: 252.0, y: 187.5 }, 16.0, 0.0, 0.95 * tau)] }
 }
 
 fn letter_p() -> Polygon {
