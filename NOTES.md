@@ -18,3 +18,14 @@
 5. Stronger pruning keeps a subset of the same branches.
 6. Every neck that's too narrow for the accuracy is reported, with its place.
 7. A polygon that has no clear inside is refused, with the reason, and never traced wrongly.
+
+## Other rules
+- A neck is a place from which the shape widens both ways. A tip or a dead end that's merely thin
+  isn't one. A corridor or a ring of even width is one neck, reported at one of its points.
+- The spine ends at the last major fork in a limb's cap, which is the part that's no longer than
+  the shape is wide there. A limb that's all cap ranks below every longer one, and in a shape with
+  holes it's never part of the spine.
+- A corner gets a branch however slight it is, even one that only rounding made. Such a branch
+  weighs next to nothing.
+- The largest coordinate has to be between 1e-100 and 1e100, so that areas fit in a float.
+- An accuracy below 1e-12 of the largest coordinate is refused, since floats can't meet it. So is NaN.

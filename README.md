@@ -1,3 +1,89 @@
 # centerlines
 Finds a polygon's medial axis as a branching graph with a width at every point, and prunes it to
-the main spine.
+the main spine. Use it for the line down the middle of a river, a road or a letter.
+
+Add it to your project with `stet add PATH/TO/THIS/FOLDER maps/centerlines`.
+
+```stet
+import maps/centerlines { Point, Polygon, medial_axis }
+
+fn main() {
+  // A strip with a deep notch in its top.
+  corners = [(0, 0), (40, 0), (40, 8), (22, 8), (20, 1), (18, 8), (0, 8)]
+  outline = corners.map(((x, y)) => Point { x: F64(x), y: F64(y) })
+  axis = medial_axis(Polygon { outline, holes: [] }, accuracy: 0.6)
+
+  for line in axis.spine().lines() {
+    for point in line.points {
+      Point { x, y } = point.position
+      Console.print("{x.to_fixed(1)}, {y.to_fixed(1)}: half-width {point.half_width.to_fixed(1)}")
+    }
+  }
+
+  for neck in axis.unresolved_necks { Console.print("too narrow at x = {neck.position.x}") }
+}
+```
+
+That prints a line between (4, 4) and (36, 4), and then `too narrow at x = 20`. demo/main.stet is a
+longer program, which draws a lake and a letter as SVG.
+
+| Call | What it gives |
+|-|-|
+| `medial_axis(polygon, accuracy)` | The whole `Axis`, with a branch into every convex corner. |
+| `axis.nodes` | The forks and tips, each with a `position` and a `half_width`. |
+| `axis.branches` | Each has its two nodes, `from` and `to`, a `line` and a `weight`. |
+| `axis.pruned(min_area)` | The axis without the side branches that weigh less. Try `axis.area / 100.0`. |
+| `axis.spine()` | The axis without any side branches. |
+| `axis.lines()` | The branches, joined into one line wherever there's no longer a fork. |
+| `axis.unresolved_necks` | The necks whose half-width is less than the accuracy, narrowest first. |
+| `line.points` | A polyline, with a `position` and a `half_width` at each point. |
+| `line.sides` | For each step of the polyline, the nearest border on its `left` and `right`. |
+
+- **The polygon.** Rings may run either way, and may end with their first point. `medial_axis` fails
+  with a `Problem` that says where, if rings cross or touch, a hole isn't inside the shape, a ring
+  has fewer than three points or a number isn't finite.
+- **The accuracy** is a distance: how far the polylines and their half-widths may be from the true
+  curves. It sets how many points a line has, but the forks and loops are the same at any accuracy.
+  The graph even runs through an unresolved neck, though the error allowed there is more than the
+  half-width.
+- **A side** is `:edge(place)` or `:corner(place)`. A place is a `ring` (0 for the outline, 1 for the
+  first hole) and an `index` into your points. Edge i runs from point i to the next, and corner i is
+  where it meets the edge before. Left and right are for a y axis that points up.
+- **A side branch's weight** is the area that a straight cut across its start would take off the
+  shape. Pruning never moves or renumbers the nodes and branches that it keeps.
+- **The spine** of a shape without holes is one line, along its two largest limbs. It runs into a
+  sharp tip, and stops short of a blunt end. For a square or a circle, it's just the center. If
+  there are holes, it also has every loop, and what joins them.
+
+A coastline of 100,000 points takes about 1.5 seconds. The slowest shapes that were tried at that
+size, a tight spiral and a grid of 25,000 holes, take about 7. None took much over 200 MB.
+
+## How it works
+A disc rolls along the border, growing and shrinking to touch both sides, and the graph forks where
+it meets a third part (tracing/). What it meets first is decided exactly, with no tolerance or
+snapping (numbers/). The arcs that it traces are then weighed, put in order and turned into
+polylines (axis/). Only the output is rounded, by about 1e-14 of the largest coordinate. So forks
+that are closer than that may share a position, and a point that's closer than that to the border
+may lie on it or just beyond it.
+
+## What's proved
+These hold for every `Axis`, taken as numbered nodes and the branches between them (axis/axis.stet
+and proved.stet):
+- The graph is in one piece, however it's pruned.
+- Pruning never removes a branch that's part of a loop.
+- Stronger pruning keeps a subset of the same branches and nodes, unchanged.
+- `pruned` keeps exactly the spine and the side branches whose weight is at least `min_area`.
+  Neither it nor `spine` can panic, unless `min_area` is NaN.
+
+They rest on the order of the branches. That a newly traced graph has that order, and so is in one
+piece, is checked on every call of `medial_axis`, and isn't proved.
+
+## What's only tested
+All of the geometry. Generated polygons, full of ties and near ties, are compared with a slow and
+plain model to test that:
+- The graph stays inside the polygon, has a loop for each hole and leaves no part of the shape out.
+- Each line is equally near its two sides, and has the right half-width, to within the accuracy.
+- Weights are the areas described above, and every narrow neck is reported.
+- Just the invalid polygons are refused.
+
+The choice of spine is tested on examples, and test/large.stet runs large shapes.
