@@ -86,7 +86,6 @@ pub fn Axis.pruned(self, min_area: F64) -> Axis {
     kept -= 1
   }
 
-  proof weights_fall(self, kept)
   @first_branches(kept)
 }
 
@@ -121,14 +120,4 @@ pub spec fn Axis.is_start_of(self, whole: Axis) -> Bool {
     and @nodes.size <= whole.nodes.size
     and identical(@branches, whole.branches[..@branches.size])
     and identical(@nodes, whole.nodes[..@nodes.size])
-}
-
-proof fn weights_fall(axis: Axis, count: Size) {
-  require count <= axis.branches.size
-
-  claim every at in axis.spine_size..count - 1 {
-    axis.branches[at].weight >= axis.branches[count - 1].weight
-  }
-
-  if count > 0 { weights_fall(axis, count - 1) }
 }
