@@ -2,10 +2,10 @@
 Finds a polygon's medial axis as a branching graph with a width at every point, and prunes it to
 the main spine. Use it for the line down the middle of a river, a road or a letter.
 
-Add it to your project with `stet add PATH/TO/THIS/FOLDER maps/centerlines`.
+Add it to your project with `stet add PATH/TO/THIS/FOLDER local/centerlines`.
 
 ```stet
-import maps/centerlines { Point, Polygon, medial_axis }
+import local/centerlines { Point, Polygon, medial_axis }
 
 fn main() {
   // A strip with a deep notch in its top.
