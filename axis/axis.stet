@@ -112,10 +112,13 @@ fn Axis.first_branches(self, count: Size) -> Axis {
   Axis { ..self, nodes: @nodes[..count + 1 - @loop_count], branches: @branches[..count] }
 }
 
-// Says that this axis has the other's spine, and its first nodes and branches just as they were.
+// Says that this axis has the other's spine, area and necks, and its first nodes and branches just
+// as they were.
 pub spec fn Axis.is_start_of(self, whole: Axis) -> Bool {
   @spine_size == whole.spine_size
     and @loop_count == whole.loop_count
+    and identical(@area, whole.area)
+    and identical(@unresolved_necks, whole.unresolved_necks)
     and @branches.size <= whole.branches.size
     and @nodes.size <= whole.nodes.size
     and identical(@branches, whole.branches[..@branches.size])

@@ -22,7 +22,7 @@ fn sample() -> Axis {
     spine_size: 2,
     loop_count: 1,
     area: 20.0,
-    unresolved_necks: [],
+    unresolved_necks: [Neck { position: node(2).position, half_width: 1.0, sides }],
   )
 }
 
@@ -40,6 +40,13 @@ test sizes_after {
 }
 
 expect sample().spine() == sample().pruned(F64.infinity())
+
+test "a pruned axis still has the whole polygon's area and necks" {
+  for pruned in [sample().pruned(3.0), sample().spine()] {
+    expect pruned.area == 20.0
+    expect pruned.unresolved_necks.map(neck => neck.position.x) == [2.0]
+  }
+}
 
 fn Axis.routes(self) -> Text {
   "{@lines().map(line => line.points.map(point => point.position.x))}"
