@@ -25,6 +25,7 @@ test "a rectangle's spine runs between its long edges" {
   expect eastward.points.all(point => point.half_width == 1.0)
   (top, bottom) = (Place { ring: 0, index: 2 }, Place { ring: 0, index: 0 })
   expect eastward.sides == [Sides { left: :edge(top), right: :edge(bottom) }]
+  expect spine.branches.map(branch => branch.weight) == [F64.infinity()]
 }
 
 test "the spine stops short of a blunt end, and runs into a sharp one" {

@@ -54,3 +54,16 @@ pub proof fn stronger_pruning_keeps_a_subset(axis: Axis, weak: F64, strong: F64)
 
   claim axis.pruned(strong).is_start_of(axis.pruned(weak))
 }
+
+// A caller can tell from a branch's weight alone whether it's kept, and whether it's on the spine.
+pub proof fn weight_says_what_is_kept(axis: Axis, min_area: F64, at: Size) {
+  require not min_area.is_nan(), at < axis.branches.size
+
+  claim (at < axis.pruned(min_area).branches.size) == (axis.branches[at].weight >= min_area)
+  claim (at < axis.spine().branches.size) == (axis.branches[at].weight == F64.infinity())
+}
+
+pub proof fn pruning_runs_from_the_whole_axis_to_the_spine(axis: Axis) {
+  claim identical(axis.pruned(0.0), axis)
+  claim identical(axis.pruned(F64.infinity()), axis.spine())
+}
