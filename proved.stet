@@ -19,6 +19,15 @@ pub proof fn is_in_one_piece(axis: Axis, colors: [Int], node: Size) {
   }
 }
 
+// So branches that share a node's number also meet when they're drawn, and have the same width
+// there.
+pub proof fn branches_run_between_their_nodes(axis: Axis) {
+  claim every branch in axis.branches {
+    branch.line.points.first() == axis.nodes[branch.from]
+      and branch.line.points.last() == axis.nodes[branch.to]
+  }
+}
+
 // Says that none of the chosen branches comes to a dead end, as is so for those of any loop.
 pub spec fn has_no_dead_end(axis: Axis, chosen: [Bool]) -> Bool {
   chosen.size == axis.branches.size and every at, branch in axis.branches {

@@ -32,6 +32,7 @@ pub type Axis {
   claim @loop_count <= @spine_size <= @branches.size
   claim @nodes.size + @loop_count == @branches.size + 1
   claim every at, branch in @branches { is_in_place(branch, at, @spine_size, @loop_count) }
+  claim every branch in @branches { joins_its_nodes(branch, @nodes) }
   claim every at, branch in @branches { is_valid_weight(branch.weight, at < @spine_size) }
   claim every at in @spine_size + 1..@branches.size {
     @branches[at - 1].weight >= @branches[at].weight
@@ -52,6 +53,10 @@ pub fn is_in_place(branch: Branch, at: Size, spine_size: Size, loop_count: Size)
   }
 }
 
+fn joins_its_nodes(branch: Branch, nodes: [AxisPoint]) -> Bool {
+  nodes.get(branch.from) == branch.line.start() and nodes.get(branch.to) == branch.line.end()
+}
+
 fn is_valid_weight(weight: F64, is_on_spine: Bool) -> Bool {
   if is_on_spine { weight == F64.infinity() } else { 0.0 <= weight < F64.infinity() }
 }
@@ -67,6 +72,7 @@ internal fn Axis.new(
   require loop_count <= spine_size <= branches.size
   require nodes.size + loop_count == branches.size + 1
   require every at, branch in branches { is_in_place(branch, at, spine_size, loop_count) }
+  require every branch in branches { joins_its_nodes(branch, nodes) }
   require every at, branch in branches { is_valid_weight(branch.weight, at < spine_size) }
   require every at in spine_size + 1..branches.size {
     branches[at - 1].weight >= branches[at].weight

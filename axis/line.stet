@@ -16,6 +16,10 @@ internal fn AxisPoint.of(disc: Disc) -> AxisPoint {
   AxisPoint { position: disc.center, half_width: disc.radius }
 }
 
+internal fn Line.start(self) -> AxisPoint { @points[0] }
+
+internal fn Line.end(self) -> AxisPoint { @points[@sides.size] }
+
 pub fn Line.reversed(self) -> Line {
   sides = @sides.reversed().map(each => Sides { left: each.right, right: each.left })
   Line { points: @points.reversed(), sides }
