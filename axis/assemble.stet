@@ -5,7 +5,7 @@ import ../tracing/skeleton { Skeleton }
 import ./axis { Axis, Branch }
 import ./chains { Step }
 import ./flatten { flatten }
-import ./line { AxisPoint, line_along }
+import ./line { AxisPoint, joined }
 import ./necks { necks_of }
 import ./network { Network }
 import ./spine { Spine }
@@ -27,8 +27,8 @@ pub fn assemble(border: Border, skeleton: Skeleton, accuracy: F64) -> Axis {
     from = node_of_disc.get(step.from) else panic("a branch comes after the one that leads to it")
     to = node_of_disc.get_or_insert(step.to, node_of_disc.size)
     chain = network.strands[step.link].chain
-    line = line_along(chain.steps, arc => flatten(border, discs, arcs[arc], accuracy))
-    branches.push(Branch { from, to, weight, line: line.facing(step) })
+    parts = chain.steps.map(part => flatten(border, discs, arcs[part.link], accuracy).facing(part))
+    branches.push(Branch { from, to, weight, line: joined(parts).facing(step) })
   }
 
   nodes = node_of_disc.keys().map(disc => AxisPoint.of(discs[disc]))

@@ -4,7 +4,7 @@
 // them. So pruning just shortens the two lists, and what's left keeps its numbers.
 
 import ./chains { Link, chains_of }
-import ./line { AxisPoint, Line, line_along }
+import ./line { AxisPoint, Line, joined }
 import ./necks { Neck }
 
 // A stretch of the axis from one fork or tip to the next.
@@ -115,7 +115,9 @@ pub fn Axis.lines(self) -> List<Line> {
   if @branches.is_empty() { return [Line { points: @nodes, sides: [] }] }
 
   links = @branches.map(branch => Link { from: branch.from, to: branch.to })
-  chains_of(@nodes.size, links).map(chain => line_along(chain.steps, link => @branches[link].line))
+  chains_of(@nodes.size, links).map(chain => {
+    joined(chain.steps.map(step => @branches[step.link].line.facing(step)))
+  })
 }
 
 fn Axis.first_branches(self, count: Size) -> Axis {

@@ -12,6 +12,28 @@ pub data Sides { left: Side, right: Side }
 // `sides[i]` is for the step from `points[i]` to `points[i + 1]`.
 pub data Line { points: List<AxisPoint>, sides: List<Sides> } where points.size == sides.size + 1
 
+// All that a line says about one of its straight pieces.
+internal spec data Stroke { start: AxisPoint, end: AxisPoint, left: Side, right: Side }
+
+internal spec fn Stroke.reversed(self) -> Stroke {
+  Stroke { start: @end, end: @start, left: @right, right: @left }
+}
+
+internal spec fn Line.strokes(self) -> [Stroke] {
+  range_list(0, @sides.size).map(at => {
+    Stroke {
+      start: @points[at],
+      end: @points[at + 1],
+      left: @sides[at].left,
+      right: @sides[at].right,
+    }
+  })
+}
+
+internal spec fn Line.strokes_backward(self) -> [Stroke] {
+  @strokes().reversed().map(stroke => stroke.reversed())
+}
+
 internal fn AxisPoint.of(disc: Disc) -> AxisPoint {
   AxisPoint { position: disc.center, half_width: disc.radius }
 }
@@ -21,6 +43,9 @@ internal fn Line.start(self) -> AxisPoint { @points[0] }
 internal fn Line.end(self) -> AxisPoint { @points[@sides.size] }
 
 pub fn Line.reversed(self) -> Line {
+  claim identical(result.strokes(), @strokes_backward())
+  claim identical(result.start(), @end()) and identical(result.end(), @start())
+
   sides = @sides.reversed().map(each => Sides { left: each.right, right: each.left })
   Line { points: @points.reversed(), sides }
 }
@@ -30,17 +55,44 @@ internal fn Line.facing(take self, step: Step) -> Line {
   if step.is_backward { @reversed() } else { self }
 }
 
-// Joins the lines of links that follow one another.
-internal fn line_along(steps: [Step], line_of: fn(Size) -> Line) -> Line {
-  require not steps.is_empty()
+// Joins lines that follow one another.
+internal fn joined(parts: [Line]) -> Line {
+  require not parts.is_empty()
 
-  var points = List<AxisPoint>(), sides = List<Sides>()
-  for step in steps {
-    line = line_of(step.link).facing(step)
-    points.truncate(sides.size)  // This line starts with the last one's final point.
-    points.extend(line.points)
-    sides.extend(line.sides)
+  spec do_meet = every at in 1..parts.size { identical(parts[at - 1].end(), parts[at].start()) }
+
+  claim if do_meet {
+    identical(result.strokes(), parts.flat_map(part => part.strokes()))
   }
 
+  claim if do_meet { identical(result.start(), parts[0].start()) }
+  claim identical(result.end(), parts[parts.size - 1].end())
+
+  var line = copy parts[0]
+  for at in 1..parts.size {
+    invariant if do_meet {
+      identical(line.strokes(), parts[..at].flat_map(part => part.strokes()))
+    }
+
+    invariant if do_meet { identical(line.start(), parts[0].start()) }
+    invariant identical(line.end(), parts[at - 1].end())
+
+    line = line.followed_by(parts[at])
+  }
+
+  line
+}
+
+fn Line.followed_by(take self, next: Line) -> Line {
+  claim if identical(@end(), next.start()) {
+    identical(result.strokes(), @strokes() + next.strokes()) and identical(result.start(), @start())
+  }
+
+  claim identical(result.end(), next.end())
+
+  var points = take @points, sides = take @sides
+  points.truncate(sides.size)  // The next line starts with this one's final point.
+  points.extend(next.points)
+  sides.extend(next.sides)
   Line { points, sides }
 }
