@@ -23,8 +23,8 @@ pub proof fn is_in_one_piece(axis: Axis, colors: [Int], node: Size) {
 // there.
 pub proof fn branches_run_between_their_nodes(axis: Axis) {
   claim every branch in axis.branches {
-    branch.line.points.first() == axis.nodes[branch.from]
-      and branch.line.points.last() == axis.nodes[branch.to]
+    identical(branch.line.points[0], axis.nodes[branch.from])
+      and identical(branch.line.points[branch.line.points.size - 1], axis.nodes[branch.to])
   }
 }
 

@@ -3,8 +3,10 @@
 // The branches are kept in order of importance, and the nodes in the order that the branches reach
 // them. So pruning just shortens the two lists, and what's left keeps its numbers.
 
-import ./chains { Link, chains_of }
-import ./line { AxisPoint, Line, joined }
+part proofs/axis
+
+import ./chains { Chain, Link, Step, chains_of, times_taken }
+import ./line { AxisPoint, Line, Stroke, joined }
 import ./necks { Neck }
 
 // A stretch of the axis from one fork or tip to the next.
@@ -54,7 +56,9 @@ pub fn is_in_place(branch: Branch, at: Size, spine_size: Size, loop_count: Size)
 }
 
 fn joins_its_nodes(branch: Branch, nodes: [AxisPoint]) -> Bool {
-  nodes.get(branch.from) == branch.line.start() and nodes.get(branch.to) == branch.line.end()
+  max(branch.from, branch.to) < nodes.size
+    and branch.line.start().is_exactly(nodes[branch.from])
+    and branch.line.end().is_exactly(nodes[branch.to])
 }
 
 fn is_valid_weight(weight: F64, is_on_spine: Bool) -> Bool {
@@ -112,12 +116,59 @@ pub fn Axis.spine(self) -> Axis {
 // Joins the branches wherever pruning has left just two at a node. So the spine of a shape without
 // holes is one line. An axis that's only a node gives a line of that one point.
 pub fn Axis.lines(self) -> List<Line> {
+  claim never panics
+  claim if @branches.is_empty() {
+    result.size == 1 and identical(result[0].points, @nodes)
+  } else {
+    result.size == @chains().size
+      and every at, chain in @chains() { @is_drawn_as(chain, result[at]) }
+  }
+
+  // Drawing the lines gives the same picture as drawing the branches.
+  claim every stroke: Stroke {
+    result.sum(line => stroke.times_in(line.strokes()))
+      == @branches.sum(branch => stroke.times_in(branch.line.strokes()))
+  }
+
   if @branches.is_empty() { return [Line { points: @nodes, sides: [] }] }
 
-  links = @branches.map(branch => Link { from: branch.from, to: branch.to })
-  chains_of(@nodes.size, links).map(chain => {
-    joined(chain.steps.map(step => @branches[step.link].line.facing(step)))
-  })
+  chains = @chains()
+  lines = chains.map(chain => @line_along(chain))
+  proof same_picture(self, chains, lines)
+  lines
+}
+
+// Says which branches make up each line.
+fn Axis.chains(self) -> List<Chain> {
+  claim every at in 0..@branches.size { times_taken(result, at) == 1 }
+  claim every chain in result {
+    chain.is_path_in(@links()) and chain.stops_just_at_forks(@links())
+  }
+
+  chains_of(@nodes.size, @branches.map(branch => Link { from: branch.from, to: branch.to }))
+}
+
+fn Axis.line_along(self, chain: Chain) -> Line {
+  proved require chain.is_path_in(@links())
+
+  claim @is_drawn_as(chain, result)
+
+  parts = chain.steps.map(step => @line_of(step))
+  prove every at, step in chain.steps {
+    identical(parts[at].start(), @nodes[step.from]) and identical(parts[at].end(), @nodes[step.to])
+  }
+
+  proof flat_map_same(parts, part => part.strokes(), chain.steps, step => @strokes_of(step))
+  joined(parts)
+}
+
+fn Axis.line_of(self, step: Step) -> Line {
+  proved require step.takes_one_of(@links())
+
+  claim identical(result.strokes(), @strokes_of(step))
+  claim identical(result.start(), @nodes[step.from]) and identical(result.end(), @nodes[step.to])
+
+  @branches[step.link].line.facing(step)
 }
 
 fn Axis.first_branches(self, count: Size) -> Axis {
@@ -137,4 +188,21 @@ pub spec fn Axis.is_start_of(self, whole: Axis) -> Bool {
     and @nodes.size <= whole.nodes.size
     and identical(@branches, whole.branches[..@branches.size])
     and identical(@nodes, whole.nodes[..@nodes.size])
+}
+
+// Says that a line runs between a chain's end nodes, and is made of its branches and nothing else.
+spec fn Axis.is_drawn_as(self, chain: Chain, line: Line) -> Bool {
+  identical(line.strokes(), chain.steps.flat_map(step => @strokes_of(step)))
+    and max(chain.from, chain.to) < @nodes.size
+    and identical(line.points[0], @nodes[chain.from])
+    and identical(line.points[line.points.size - 1], @nodes[chain.to])
+}
+
+spec fn Axis.strokes_of(self, step: Step) -> [Stroke] {
+  branch = @branches.get(step.link) else return []
+  if step.is_backward { branch.line.strokes_backward() } else { branch.line.strokes() }
+}
+
+spec fn Axis.links(self) -> [Link] {
+  @branches.map(branch => Link { from: branch.from, to: branch.to })
 }

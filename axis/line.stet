@@ -19,6 +19,11 @@ internal spec fn Stroke.reversed(self) -> Stroke {
   Stroke { start: @end, end: @start, left: @right, right: @left }
 }
 
+// A stroke looks the same whichever way it's drawn, so this counts both ways.
+internal spec fn Stroke.times_in(self, strokes: [Stroke]) -> Int {
+  strokes.count(each => identical(each, self) or identical(each, @reversed()))
+}
+
 internal spec fn Line.strokes(self) -> [Stroke] {
   range_list(0, @sides.size).map(at => {
     Stroke {
@@ -36,6 +41,15 @@ internal spec fn Line.strokes_backward(self) -> [Stroke] {
 
 internal fn AxisPoint.of(disc: Disc) -> AxisPoint {
   AxisPoint { position: disc.center, half_width: disc.radius }
+}
+
+// Unlike `==`, this tells 0 from -0, so either point can stand in for the other.
+internal fn AxisPoint.is_exactly(self, other: AxisPoint) -> Bool {
+  claim if result { identical(self, other) }
+
+  @position.x.bits() == other.position.x.bits()
+    and @position.y.bits() == other.position.y.bits()
+    and @half_width.bits() == other.half_width.bits()
 }
 
 internal fn Line.start(self) -> AxisPoint { @points[0] }
