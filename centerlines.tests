@@ -81,22 +81,12 @@ test "the graph follows the rules, however it's pruned" (seed: u32) {
 }
 
 test "a side branch weighs what a cut across its start takes off" (seed: u32) {
-  // These families' rings all run counterclockwise.
-  polygon = generated(each(Family.gear, :blob), each(Treatment.untouched, :turned), seed)
+  polygon = generated(each(Family.all), each(Treatment.untouched, :turned), seed)
   whole = medial_axis(polygon, 0.1)
   for branch in whole.branches[whole.spine_size..] {
-    (start, sides) = (whole.nodes[branch.from].position, branch.line.sides[0])
-    is_in_hole = sides.left.place().ring > 0
-    (first, last) = if is_in_hole { (sides.left, sides.right) } else { (sides.right, sides.left) }
-    var piece = [last, first].map(side => model.contact(polygon, side, start))
-    points = model.ring_of(polygon, first.place().ring)
-    var index = first.place().index
-    while index != last.place().index {
-      index = (index + 1) % points.size
-      piece.push(points[index])
-    }
-
-    expect branch.weight.is_near(model.ring_area(piece), 1e-9)
+    Sides { left, right } = branch.line.sides[0]
+    beyond = model.area_beyond(polygon, whole.nodes[branch.from].position, left, right)
+    expect branch.weight.is_near(beyond, 1e-9)
   }
 }
 

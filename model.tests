@@ -92,17 +92,37 @@ pub fn contact(polygon: Polygon, side: Side, point: Point) -> Point {
   }
 }
 
-pub fn ring_area(points: [Point]) -> F64 {
+pub fn ring_area(points: [Point]) -> F64 { signed_area(points).abs() }
+
+// It's positive if the ring runs counterclockwise.
+fn signed_area(points: [Point]) -> F64 {
   var twice = 0.0
   for at in 2..points.size {
     twice += (points[at - 1] - points[0]).cross(points[at] - points[0])
   }
 
-  twice.abs() / 2.0
+  twice / 2.0
 }
 
 pub fn area(polygon: Polygon) -> F64 {
   ring_area(polygon.outline) - polygon.holes.sum(hole => ring_area(hole))
+}
+
+// Cuts straight between a point's contacts with two sides of one ring, and measures the piece
+// ahead.
+pub fn area_beyond(polygon: Polygon, point: Point, left: Side, right: Side) -> F64 {
+  ring = left.place().ring
+  points = ring_of(polygon, ring)
+  has_inside_on_left = (signed_area(points) > 0.0) == (ring == 0)
+  (first, last) = if has_inside_on_left { (right, left) } else { (left, right) }
+
+  var piece = [last, first].map(side => contact(polygon, side, point)), index = first.place().index
+  while index != last.place().index {
+    index = (index + 1) % points.size
+    piece.push(points[index])
+  }
+
+  ring_area(piece)
 }
 
 // Finds the largest disc that rests on the middle of an edge, by bisection.
