@@ -60,6 +60,41 @@ test "a frame's spine is one loop, and a river with an island keeps its ends" {
   expect spine_tips(river) == "[(2, 2), (38, 2)]"
 }
 
+test "at a fork in a limb, the spine takes the way with more area" {
+  // East of the arm, 16 of the bar's area is left.
+  (top, tips) = each((9.0, "[(-19, 1), (19, 1)]"), (11.0, "[(-19, 1), (11, 10)]"))
+  expect spine_tips(solid([-20, 0, 20, 0, 20, 2, 12, 2, 12, top, 10, top, 10, 2, -20, 2])) == tips
+
+  whisker = solid([-20, 0, 20, 0, 20, 2, 10.2, 2, 10.2, 40, 10, 40, 10, 2, -20, 2])
+  expect spine_tips(whisker) == "[(-19, 1), (19, 1)]"
+}
+
+// The spine's tips for a frame with three arms, given where each arm ends.
+fn tips_of_frame(west: F64, north: F64, east: F64) -> Text {
+  outline = shapes.ring([-4, -4, 4, -4, 4, -1, east, -1, east, 1, 4, 1])
+    + shapes.ring([4, 4, 1, 4, 1, north, -1, north, -1, 4])
+    + shapes.ring([-4, 4, -4, 1, west, 1, west, -1, -4, -1])
+  spine_tips(Polygon { outline, holes: [box(-2, -2, 2, 2)] })
+}
+
+test "beside its loops, the spine has just the two largest limbs" {
+  expect tips_of_frame(-10, 12, 14) == "[(0, 11), (13, 0)]"
+  expect tips_of_frame(-12, 10, 14) == "[(-11, 0), (13, 0)]"
+  expect tips_of_frame(-14, 12, 10) == "[(-13, 0), (0, 11)]"
+}
+
+test "the spine doesn't veer toward the small fork in a clipped corner" {
+  half = shapes.ring([4.8, -1, 5, -0.8, 5, 0.8, 4.8, 1])
+  expect spine_tips(Polygon { outline: half + half.map(point => -point) }) == "[(-4, 0), (4, 0)]"
+}
+
+test "a limb that's just as long as it's wide is all cap, however it's rounded" {
+  angle = F64(each(0..12))
+  triangle = Polygon { outline: round_ring(3, _ => 1.0) }
+  turned = moved(triangle, point => point.rotate(Point { x: angle.cos(), y: angle.sin() }) + 100.0)
+  expect spine_tips(turned) == "[(100, 100)]"
+}
+
 test "the graph follows the rules, however it's pruned" (seed: u32) {
   polygon = generated(each(Family.all), each(Treatment.all), seed)
   whole = medial_axis(polygon, 0.02)
