@@ -57,6 +57,14 @@ pub fn generated(family: Family, treatment: Treatment, seed: u32) -> Polygon {
   }
 }
 
+// Bends a generated polygon enough to break its ties, but not enough to make its edges meet.
+pub fn warped(polygon: Polygon) -> Polygon {
+  moved(polygon, point => {
+    Point { x, y } = point
+    point + Point { x: (7.1 * x + 3.3 * y + 1.0).sin(), y: (2.7 * x - 5.9 * y + 2.0).sin() } * 0.01
+  })
+}
+
 fn subdivided(polygon: Polygon) -> Polygon {
   rings = polygon.rings().map(points => {
     List.filled_by(2 * points.size, i => (points[i / 2] + points[(i + 1) / 2 % points.size]) / 2.0)

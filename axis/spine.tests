@@ -1,0 +1,111 @@
+// Compares the spine with a slow model of the rules in NOTES.md. The model is given the whole
+// graph, but not its order or its weights, and measures areas on the polygon itself.
+
+import ../centerlines { Axis, Branch, Line, Polygon, medial_axis }
+import ../model
+import ../shapes { Family, Treatment, generated, warped }
+
+// A branch, taken in one direction.
+data Way { branch: Size, from: Size, to: Size, line: Line }
+
+data Survey { polygon: Polygon, ways_from: List<List<Way>> }
+
+fn Survey.new(polygon: Polygon, axis: Axis) -> Survey {
+  var ways_from = List.filled(axis.nodes.size, List<Way>())
+  for branch, Branch { from, to, line, .. } in axis.branches {
+    ways_from[from].push(Way { branch, from, to, line })
+    ways_from[to].push(Way { branch, from: to, to: from, line: line.reversed() })
+  }
+
+  Survey { polygon, ways_from }
+}
+
+fn Survey.weight(self, way: Way) -> F64 {
+  (start, sides) = (way.line.points[0], way.line.sides[0])
+  model.area_beyond(@polygon, start.position, sides.left, sides.right)
+}
+
+// The nodes on the loops and between them. With no holes, it's the one whose heaviest way is least.
+fn Survey.core(self) -> List<Size> {
+  if @polygon.holes.is_empty() {
+    middle = @ways_from.find_min_by(ways => ways.map(way => @weight(way)).max() else 0.0)
+    return [middle else panic("a graph has a node")]
+  }
+
+  var nodes = List.filled_by(@ways_from.size, node => Size(node))
+  loop {
+    inner = nodes.filter(node => @ways_from[node].count(way => nodes.has(way.to)) > 1)
+    if inner == nodes { return nodes }
+    nodes = inner
+  }
+}
+
+fn Survey.limb(self, first: Way) -> List<Way> {
+  onward = @ways_from[first.to].filter(way => way.branch != first.branch)
+  heaviest = onward.min_by(way => -@weight(way)) else return [first]
+  [first].list() + @limb(heaviest)
+}
+
+// Measures each curve by its chord.
+fn length_of(line: Line) -> F64 {
+  var length = 0.0, at = 0
+  for curve in line.sides.chunks_by(sides => sides) {
+    length += (line.points[at + curve.size].position - line.points[at].position).length()
+    at += curve.size
+  }
+
+  length
+}
+
+fn cap_start(limb: [Way]) -> Size {
+  for at, way in limb {
+    width = 2.0 * way.line.points[0].half_width
+    if limb[at..].sum(rest => length_of(rest.line)) <= width { return at }
+  }
+
+  limb.size
+}
+
+// Returns the spine's nodes, in order of their numbers.
+fn Survey.spine(self) -> List<Size> {
+  core = @core()
+  starts = core.flat_map(node => @ways_from[node]).filter(way => not core.has(way.to))
+  all = starts.sorted_by(way => -@weight(way)).map(way => @limb(way))
+  bulges = all.filter(limb => cap_start(limb) == 0 and @polygon.holes.is_empty())
+  ranked = all.filter(limb => cap_start(limb) > 0) + bulges
+  limbs = ranked.first_items(2)
+  taken = limbs.flat_map(limb => limb.map(way => way.branch))
+
+  var nodes = core
+  for limb in limbs {
+    passed_by = limb.map(way => @ways_from[way.from].filter(rival => not taken.has(rival.branch)))
+    in_cap = passed_by[cap_start(limb)..].flat_map(rivals => rivals)
+
+    var end = limb.size
+    for at in cap_start(limb)..limb.size {
+      is_major =
+        passed_by[at].any(rival => in_cap.all(other => 2.0 * @weight(rival) >= @weight(other)))
+      if is_major { end = at }
+    }
+
+    nodes.extend(limb[..end].map(way => way.to))
+  }
+
+  nodes.sorted()
+}
+
+test "the spine is the one that a slow model chooses" (seed: u32) {
+  // A tie may go either way, so these shapes have none.
+  polygon = warped(generated(each(Family.all), :untouched, seed))
+  whole = medial_axis(polygon, 100.0)
+  nodes = Survey.new(polygon, whole).spine()
+  expect whole.spine().nodes == nodes.map(node => whole.nodes[node])
+  expect whole.spine().branches
+    == whole.branches.filter(branch => nodes.has(branch.from) and nodes.has(branch.to))
+}
+
+test "however its ties go, the spine has at most two tips" (seed: u32) {
+  polygon = generated(each(Family.all), each(Treatment.untouched, :turned), seed)
+  survey = Survey.new(polygon, medial_axis(polygon, 100.0).spine())
+  expect survey.ways_from.count(ways => ways.size == 1) <= 2
+}
