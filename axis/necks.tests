@@ -1,7 +1,7 @@
 import ../centerlines { medial_axis }
 import ../model
 import ../shape/polygon { Place, Polygon }
-import ../shapes { Family, Treatment, box, generated, letter_l, moved, ring, solid }
+import ../shapes { Family, Treatment, box, generated, letter_l, moved, ring, solid, warped }
 
 fn necks_in(polygon: Polygon, accuracy: F64) -> List<Neck> {
   medial_axis(polygon, accuracy).unresolved_necks
@@ -29,6 +29,12 @@ test "an even corridor is one neck, even when rounding has roughened it" {
   expect neck.half_width.is_near(0.1, 1e-12)
 }
 
+test "a frame has a neck in each side, or just one if it's too thin to widen at its corners" {
+  (wall, count) = each((0.125, 4), (0.5.powi(48), 1))
+  frame = Polygon { outline: box(0, 0, 1, 1), holes: [box(wall, wall, 1.0 - wall, 1.0 - wall)] }
+  expect necks_in(frame, 0.1).map(neck => neck.half_width) == List.filled(count, wall / 2.0)
+}
+
 test "the graph runs through a neck that's far finer than the accuracy" {
   gap = each(1e-6, 1e-17, 1e-300)
   axis = medial_axis(Polygon { outline: box(0, 0, 9, 9), holes: [ring([gap, 4, 3, 3, 3, 5])] }, 0.1)
@@ -37,8 +43,11 @@ test "the graph runs through a neck that's far finer than the accuracy" {
 }
 
 test "every gap from a corner to the border opposite is reported" (seed: u32) {
-  // A blob has no parallel edges, so each neck is the empty disc across one such gap.
-  polygon = generated(:blob, :untouched, seed)
+  // Blobs and warped shapes have no parallel edges, so each neck is the empty disc across one such
+  // gap.
+  family = each(Family.all)
+  plain = generated(family, :untouched, seed)
+  polygon = if family is :blob { plain } else { warped(plain) }
   border = model.edges(polygon)
   var expected = List<Point>()
   for corner in border.map(edge => edge.start) {
@@ -56,6 +65,12 @@ test "every gap from a corner to the border opposite is reported" (seed: u32) {
   expect necks.size == expected.size and necks.map(neck => neck.half_width).is_sorted()
   for middle in expected {
     expect necks.any(neck => (neck.position - middle).length() < 1e-9)
+  }
+
+  for Neck { position, half_width, sides } in necks {
+    for side in [sides.left, sides.right] {
+      expect (model.contact(polygon, side, position) - position).length().is_near(half_width, 1e-12)
+    }
   }
 }
 
