@@ -111,6 +111,7 @@ test "the graph follows the rules, however it's pruned" (seed: u32) {
   }
 
   expect weaker == whole.spine()
+  rules.expect_loop_around_each_hole(polygon, weaker)
   for line in weaker.lines() { rules.expect_down_the_middle(polygon, line, 0.02) }
   if polygon.holes.is_empty() { expect weaker.lines().size == 1 }
 }

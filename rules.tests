@@ -49,19 +49,43 @@ pub fn expect_whole(polygon: Polygon, axis: Axis) {
   expect loops == polygon.holes.size and axis.loop_count == loops
 }
 
+// Rules 3 and 4 as they're drawn: of any two rings, some loop goes around just one.
+//
+// It takes two copies of the graph, and has a branch pass from one to the other wherever it crosses
+// a ray from either ring. Only such a loop can join the copies.
+pub fn expect_loop_around_each_hole(polygon: Polygon, axis: Axis) {
+  crosses_ray = polygon.rings().map(ring => {
+    axis.branches.map(branch => model.is_inside(steps_of(branch.line), ring[0]))
+  })
+
+  for ring, first in crosses_ray {
+    for second in crosses_ray[..ring] {
+      var pieces = graph.UnionFind.new()
+      for at, branch in axis.branches {
+        twist = Int(first[at] != second[at])
+        _ = pieces.union(2 * branch.from, 2 * branch.to + twist)
+        _ = pieces.union(2 * branch.from + 1, 2 * branch.to + 1 - twist)
+      }
+
+      expect pieces.find(0) == pieces.find(1)
+    }
+  }
+}
+
 // The rest of rule 3. Grows a disc from the middle of each edge until it touches something else,
 // and expects the graph to pass through its center.
 pub fn expect_nothing_missing(polygon: Polygon, axis: Axis, accuracy: F64) {
   border = model.edges(polygon)
-  steps = axis.branches.flat_map(branch => {
-    points = branch.line.points.map(point => point.position)
-    List.filled_by(points.size - 1, index => {
-      model.Edge { ring: 0, index, start: points[index], end: points[index + 1] }
-    })
-  })
-
+  steps = axis.branches.flat_map(branch => steps_of(branch.line))
   for edge in border.filter(edge => edge.start != edge.end) {
     center = model.center_of_disc_on(border, edge, rounding(polygon))
     expect model.clearance(steps, center) <= accuracy + 1e-3
   }
+}
+
+fn steps_of(line: Line) -> List<model.Edge> {
+  points = line.points.map(point => point.position)
+  List.filled_by(points.size - 1, index => {
+    model.Edge { ring: 0, index, start: points[index], end: points[index + 1] }
+  })
 }
