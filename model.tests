@@ -21,6 +21,12 @@ pub fn edges(polygon: Polygon) -> List<Edge> {
   all
 }
 
+pub fn edge_at(polygon: Polygon, place: Place) -> Edge {
+  Place { ring, index } = place
+  points = ring_of(polygon, ring)
+  Edge { ring, index, start: points[index], end: points[(index + 1) % points.size] }
+}
+
 pub fn Edge.nearest_to(self, point: Point) -> Point {
   if (@end - @start).length_squared() == 0.0 { return @start }
 
@@ -50,24 +56,29 @@ pub fn is_inside(border: [Edge], point: Point) -> Bool {
 pub fn is_valid(polygon: Polygon) -> Bool {
   border = edges(polygon)
   for at, a in border {
-    for b in border[..at] {
-      apart = a.index - b.index
-      are_neighbors =
-        a.ring == b.ring and (apart == 1 or apart == ring_of(polygon, a.ring).size - 1)
-      touches = [a.holds(b.start), a.holds(b.end), b.holds(a.start), b.holds(a.end)]
-      if touches.count(it => it) > (if are_neighbors { 2 } else { 0 }) { return false }
-      if a.separates(b) and b.separates(a) { return false }
-    }
+    if border[..at].any(b => do_meet(polygon, a, b)) { return false }
   }
 
-  for at, hole in polygon.holes {
+  for hole in 1..=polygon.holes.size {
     for ring in 0..=polygon.holes.size {
-      is_around = is_inside(border.filter(edge => edge.ring == ring), hole[0])
-      if ring != at + 1 and is_around != (ring == 0) { return false }
+      if ring != hole and is_around(polygon, ring, hole) != (ring == 0) { return false }
     }
   }
 
   true
+}
+
+// Neighbors may share their common point, and nothing more.
+pub fn do_meet(polygon: Polygon, a: Edge, b: Edge) -> Bool {
+  apart = (a.index - b.index).abs()
+  are_neighbors = a.ring == b.ring and (apart == 1 or apart == ring_of(polygon, a.ring).size - 1)
+  touches = [a.holds(b.start), a.holds(b.end), b.holds(a.start), b.holds(a.end)]
+  touches.count(it => it) > (if are_neighbors { 2 } else { 0 })
+    or (a.separates(b) and b.separates(a))
+}
+
+pub fn is_around(polygon: Polygon, outer: Size, inner: Size) -> Bool {
+  is_inside(edges(Polygon { outline: ring_of(polygon, outer) }), ring_of(polygon, inner)[0])
 }
 
 fn Edge.holds(self, point: Point) -> Bool {
@@ -84,11 +95,7 @@ pub fn Edge.separates(self, other: Edge) -> Bool {
 pub fn contact(polygon: Polygon, side: Side, point: Point) -> Point {
   match side {
     :corner(Place { ring, index }) => ring_of(polygon, ring)[index]
-    :edge(Place { ring, index }) => {
-      points = ring_of(polygon, ring)
-      end = points[(index + 1) % points.size]
-      Edge { ring, index, start: points[index], end }.nearest_to(point)
-    }
+    :edge(place) => edge_at(polygon, place).nearest_to(point)
   }
 }
 

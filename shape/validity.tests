@@ -39,8 +39,23 @@ test "one bad hole is found among many" {
   host = each(0..36)
   inside = box(1, 1, 2, 2).map(point => point + holes[host][0])
   expect check(box(0, 0, 60, 60), holes + [inside]) fails :hole_in_hole(37, _)
+  check(box(0, 0, 60, 60), holes + [inside]) catch problem {
+    expect problem == :hole_in_hole(37, host + 1)
+  }
+
   across = box(1, 1, 8.5, 2).map(point => point + holes[host][0])
   expect check(box(0, 0, 60, 60), holes + [across]) fails :edges_meet(_, Place { ring: 37, .. })
+}
+
+fn is_true_of(polygon: Polygon, problem: Problem) -> Bool {
+  match problem {
+    :edges_meet(a, b) =>
+      a != b and model.do_meet(polygon, model.edge_at(polygon, a), model.edge_at(polygon, b))
+    :hole_outside(hole) => hole > 0 and not model.is_around(polygon, 0, hole)
+    :hole_in_hole(inner, outer) =>
+      outer > 0 and outer != inner and model.is_around(polygon, outer, inner)
+    else => false
+  }
 }
 
 test "a polygon is refused just when a check of every pair of edges refuses it" (seed: u32) {
@@ -52,6 +67,7 @@ test "a polygon is refused just when a check of every pair of edges refuses it" 
       expect check(polygon.outline, polygon.holes) succeeds
     } else {
       expect check(polygon.outline, polygon.holes) fails _
+      check(polygon.outline, polygon.holes) catch problem { expect is_true_of(polygon, problem) }
     }
   }
 }
