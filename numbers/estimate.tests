@@ -54,6 +54,16 @@ test "a tie that rounding hides isn't guessed" {
   expect nothing.plus(Estimate.of(1e-29)).sign() == 1
 }
 
+test "an estimate gives no answer that its error could change" {
+  // The test above allows the true error to be a little over the bound.
+  near_zero = Estimate { high: each(1.001, -1.001), low: 0.0, error: 1.0 }
+  expect near_zero.sign() fails Undecided {}
+
+  (one, rough) = (Estimate.of(1.0), Estimate { high: 1.0, low: 0.0, error: 2.0 * F64.epsilon() })
+  expect rough.ratio(one) fails Undecided {}
+  expect one.ratio(rough) fails Undecided {}
+}
+
 test "an underflow isn't taken for zero, and an overflow decides nothing" {
   number = Estimate.of(each(1e-200, 1e200))
   expect number.times(number).sign() fails Undecided {}
