@@ -1,7 +1,7 @@
 // Traces large and awkward polygons, checks each graph as a whole, and prints how long it took.
 // An argument sets the number of points.
 
-import centerlines { Point, Polygon, medial_axis }
+import centerlines { Axis, Point, Polygon, medial_axis }
 import math { tau }
 import random
 
@@ -18,7 +18,34 @@ fn main() {
     area = ring_area(polygon.outline) - polygon.holes.sum(hole => ring_area(hole))
     if not axis.area.is_near(area, area * 1e-9) { panic("the graph doesn't cover the shape") }
     if axis.spine().loop_count != polygon.holes.size { panic("a hole has no loop") }
+    check_some_widths(polygon, axis)
   }
+}
+
+// The other tests' polygons are too small to show a fault deep in the search for the nearest edge.
+fn check_some_widths(polygon: Polygon, axis: Axis) {
+  rings = polygon.rings()
+  points = axis.lines().flat_map(line => line.points)
+  var rng = random.new(2)
+  for _ in 0..2_000 {
+    point = points[rng.below(points.size)]
+    if not clearance(rings, point.position).is_near(point.half_width, 1e-9) {
+      panic("a half-width isn't the distance to the border")
+    }
+  }
+}
+
+fn clearance(rings: [List<Point>], point: Point) -> F64 {
+  var least = F64.infinity()
+  for ring in rings {
+    for at, start in ring {
+      span = ring[(at + 1) % ring.size] - start
+      share = ((point - start).dot(span) / span.dot(span)).clamp(0.0, 1.0)
+      least = min(least, (start + span * share - point).length())
+    }
+  }
+
+  least
 }
 
 fn polygon_of(shape: Shape, count: Size) -> Polygon {
