@@ -60,13 +60,18 @@ test "a frame's spine is one loop, and a river with an island keeps its ends" {
   expect spine_tips(river) == "[(2, 2), (38, 2)]"
 }
 
-test "at a fork in a limb, the spine takes the way with more area" {
-  // East of the arm, 16 of the bar's area is left.
-  (top, tips) = each((9.0, "[(-19, 1), (19, 1)]"), (11.0, "[(-19, 1), (11, 10)]"))
-  expect spine_tips(solid([-20, 0, 20, 0, 20, 2, 12, 2, 12, top, 10, top, 10, 2, -20, 2])) == tips
+// The spine's tips for a bar with an arm, east of which the bar's area is at most 20. A spike makes
+// a fork in the middle for the limbs to start from, so that the arm's fork is partway along one.
+fn tips_of_bar(arm_width: F64, top: F64) -> Text {
+  arm = shapes.ring([10.0 + arm_width, 2, 10.0 + arm_width, top, 10, top, 10, 2])
+  spike = shapes.ring([0.2, 2, 0, 3, -0.2, 2])
+  spine_tips(Polygon { outline: shapes.ring([-20, 2, -20, 0, 20, 0, 20, 2]) + arm + spike })
+}
 
-  whisker = solid([-20, 0, 20, 0, 20, 2, 10.2, 2, 10.2, 40, 10, 40, 10, 2, -20, 2])
-  expect spine_tips(whisker) == "[(-19, 1), (19, 1)]"
+test "at a fork in a limb, the spine takes the way with more area" {
+  expect tips_of_bar(arm_width: 2, top: 9) == "[(-19, 1), (19, 1)]"
+  expect tips_of_bar(arm_width: 2, top: 11) == "[(-19, 1), (11, 10)]"
+  expect tips_of_bar(arm_width: 0.2, top: 40) == "[(-19, 1), (19, 1)]"
 }
 
 // The spine's tips for a frame with three arms, given where each arm ends.

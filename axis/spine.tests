@@ -4,6 +4,7 @@
 import ../centerlines { Axis, Branch, Line, Polygon, medial_axis }
 import ../model
 import ../shapes { Family, Treatment, generated, warped }
+import ./chains { Step }
 
 // A branch, taken in one direction.
 data Way { branch: Size, from: Size, to: Size, line: Line }
@@ -108,4 +109,32 @@ test "however its ties go, the spine has at most two tips" (seed: u32) {
   polygon = generated(each(Family.all), each(Treatment.untouched, :turned), seed)
   survey = Survey.new(polygon, medial_axis(polygon, 100.0).spine())
   expect survey.ways_from.count(ways => ways.size == 1) <= 2
+}
+
+// Returns the fork that the spine stops at, given the weights that a cap passes by at each one.
+fn last_major_fork(passed_by: [List<F64>]) -> Int {
+  var twigs_at = List<List<Twig>>()
+  for fork, weights in passed_by {
+    onward = Twig {
+      step: Step { link: 0, from: fork, to: fork + 1, is_backward: false },
+      weight: 99.0,
+    }
+
+    rivals = weights.map(weight => Twig { step: Step { ..onward.step, link: 1 }, weight })
+    twigs_at.push([onward].list() + rivals)
+  }
+
+  network = Network { discs: [], strands: [], exits: [] }
+  limb = Limb { twigs: twigs_at.map(twigs => twigs[0]), cap_start: 0 }
+  growth = Growth { network, twigs_at, rounding: 0.0 }
+  passed_by.size - growth.overhang(limb, is_taken: [true, false]).size
+}
+
+// Warped shapes have no exact ties, and no forks of more than three ways.
+test last_major_fork {
+  [[8.0], [4.0]]               => 1
+  [[8.0], [3.99]]              => 0
+  [[8.0], [1.0], [5.0], [3.0]] => 2
+  [[8.0, 1.0], [3.0]]          => 0
+  [[8.0], [5.0, 1.0]]          => 1
 }
