@@ -95,19 +95,12 @@ fn chain_from(first: Step, exits: [List<Step>], edit is_used: [Bool], links: [Li
   proof using_a_link(exits, links, is_used, first)
   is_used[first.link] = true
   while last.to != first.from and exits[last.to] is [one, other] {
-    invariant steps.size > 0 and steps[0] == first and steps[steps.size - 1] == last
-    invariant every step in steps { step.takes_one_of(links) }
-    invariant every at in 1..steps.size {
-      steps[at - 1].to == steps[at].from and exits[steps[at].from].size == 2
-    }
-
     invariant is_used[first.link] and is_used[last.link] and not (old is_used)[last.link]
-    invariant steps.size == 1 or last.link != first.link
-    invariant steps.size == 1 or last.from != last.to
     invariant every link in 0..links.size {
       Int(is_used[link]) == Int((old is_used)[link]) + steps.count(step => step.link == link)
     }
 
+    // Only the two ends of the walk so far can be half used.
     invariant every node in 0..exits.size {
       is_half_used(exits[node], is_used)
         == (exits[node].size == 2 and (node == first.from) != (node == last.to))
@@ -118,9 +111,9 @@ fn chain_from(first: Step, exits: [List<Step>], edit is_used: [Bool], links: [Li
     proof step_is_an_exit(exits, links, last)
     prove one == last.reversed() or other == last.reversed()
     last = if one.link == last.link { other } else { one }
-    prove last.takes_one_of(links) and not is_used[last.link]
-    prove exits[last.to].has(last.reversed())
-    prove last.from != last.to
+
+    // The node was half used, by the link that led to it. So its other link is still free.
+    prove not is_used[last.link]
     proof using_a_link(exits, links, is_used, last)
     is_used[last.link] = true
     steps.push(last)

@@ -88,7 +88,6 @@ internal fn joined(parts: [Line]) -> Line {
       identical(line.strokes(), parts[..at].flat_map(part => part.strokes()))
     }
 
-    invariant if do_meet { identical(line.start(), parts[0].start()) }
     invariant identical(line.end(), parts[at - 1].end())
 
     line = line.followed_by(parts[at])

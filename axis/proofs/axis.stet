@@ -30,8 +30,6 @@ proof fn drawn_as_often(axis: Axis, chains: [Chain], lines: [Line], stroke: Stro
     times_along(axis, chain.steps, stroke)
   }
 
-  prove lines.map(line => stroke.times_in(line.strokes()))
-    == chains.map(chain => total_along(chain.steps, times))
   total_of_chains(chains, times)
 }
 

@@ -12,8 +12,6 @@ proof fn step_is_an_exit(exits: [List<Step>], links: [Link], step: Step) {
 
   claim step.from < exits.size and exits[step.from].has(step)
   claim step.to < exits.size and exits[step.to].has(step.reversed())
-
-  prove step.reversed().takes_one_of(links)
 }
 
 proof fn link_is_an_exit(exits: [List<Step>], links: [Link], link: Size) {
