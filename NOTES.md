@@ -18,13 +18,21 @@
 5. Stronger pruning keeps a subset of the same branches.
 6. Every neck that's too narrow for the accuracy is reported, with its place.
 7. A polygon that has no clear inside is refused, with the reason, and never traced wrongly.
+8. Each branch's line starts and ends at its nodes, and `lines()` has each branch once.
+9. Just the spine's branches have an infinite weight.
+10. A pruned axis still has the whole polygon's area and unresolved necks.
 
 ## Other rules
 - A neck is a place from which the shape widens both ways. A tip or a dead end that's merely thin
-  isn't one. A corridor or a ring of even width is one neck, reported at one of its points.
+  isn't one. A corridor or a ring of even width is one neck, reported at one of its points. A bend
+  is wider than the stretches beside it, so a square frame has four, unless it's so thin that the
+  difference is lost in rounding.
+- A limb takes the heaviest way at each fork. A tie in weight may go either way.
 - The spine ends at the last major fork in a limb's cap, which is the part that's no longer than
   the shape is wide there. A limb that's all cap ranks below every longer one, and in a shape with
-  holes it's never part of the spine.
+  holes it's never part of the spine. A curve's length is taken as that of its chord.
+- A fork in a cap is major if the limb passes by a branch there that's at least half as heavy as any
+  other that it passes by in the cap.
 - A corner gets a branch however slight it is, even one that only rounding made. Such a branch
   weighs next to nothing.
 - The largest coordinate has to be between 1e-100 and 1e100, so that areas fit in a float.

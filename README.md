@@ -67,23 +67,43 @@ that are closer than that may share a position, and a point that's closer than t
 may lie on it or just beyond it.
 
 ## What's proved
-These hold for every `Axis`, taken as numbered nodes and the branches between them (axis/axis.stet
-and proved.stet):
-- The graph is in one piece, however it's pruned.
+These hold for every `Axis` (axis/axis.stet, axis/chains.stet, axis/line.stet and proved.stet):
+- However it's pruned, the graph is in one piece, and each branch's line starts and ends exactly at
+  its two nodes.
 - Pruning never removes a branch that's part of a loop.
-- Stronger pruning keeps a subset of the same branches and nodes, unchanged.
-- `pruned` keeps exactly the spine and the side branches whose weight is at least `min_area`.
-  Neither it nor `spine` can panic, unless `min_area` is NaN.
+- Stronger pruning keeps a subset of the same branches and nodes, unchanged. No pruning changes
+  `area` or `unresolved_necks`.
+- `pruned` keeps exactly the branches whose weight is at least `min_area`, and `spine` those whose
+  weight is infinite. Pruning at 0 keeps everything.
+- `lines()` has each branch once, whole, with its own points, widths and sides, and draws nothing
+  else. A branch that it takes backward has its left and right swapped. With no branches, it gives
+  the one node.
+- Each of those lines runs from a node to a node and through no fork. It ends only at a fork, at a
+  tip or where it began.
+- `pruned`, `spine` and `lines` can't panic, unless `min_area` is NaN.
 
-They rest on the order of the branches. That a newly traced graph has that order, and so is in one
-piece, is checked on every call of `medial_axis`, and isn't proved.
+The proofs start from the `Axis` that `medial_axis` returns, and none of them speaks of the polygon.
+
+## What's checked on every call
+The proofs rest on these, which aren't proved of a newly traced graph. `medial_axis` checks them,
+and would panic sooner than return a graph that broke one.
+- The branches are in an order that makes the graph one piece, with every loop in the spine, and
+  the side branches heaviest first.
+- Each branch's line starts and ends at its nodes.
+- The spine's weights are infinite. The others are finite, and not negative.
 
 ## What's only tested
-All of the geometry. Generated polygons, full of ties and near ties, are compared with a slow and
-plain model to test that:
-- The graph stays inside the polygon, has a loop for each hole and leaves no part of the shape out.
+All of the geometry, the choice of spine, and that `medial_axis` ends without a panic. Generated
+polygons, full of ties and near ties, are compared with a slow and plain model to test that:
+- The graph stays inside the polygon, has a loop around each hole and leaves no part of the shape
+  out.
 - Each line is equally near its two sides, and has the right half-width, to within the accuracy.
-- Weights are the areas described above, and every narrow neck is reported.
-- Just the invalid polygons are refused.
+- `area` and the weights are the areas described above.
+- Just the invalid polygons are refused, and the reason that's given is true.
 
-The choice of spine is tested on examples, and test/large.stet runs large shapes.
+The choice of spine and the list of necks are compared with models too, on generated polygons that
+have no ties. Where there are ties, they're tested on examples, and on generated polygons only for
+this: the spine has at most two tips, and turning a shape doesn't change its necks.
+
+test/large.stet runs large shapes, and checks their areas, their loop counts and a sample of their
+half-widths.
