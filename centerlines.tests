@@ -60,6 +60,11 @@ test "a frame's spine is one loop, and a river with an island keeps its ends" {
   expect spine_tips(river) == "[(2, 2), (38, 2)]"
 }
 
+test "a river keeps both ends when its island is in a cove" {
+  outline = shapes.ring([0, 0, 100, 0, 100, 4, 52, 4, 52, 10, 48, 10, 48, 4, 0, 4])
+  expect spine_tips(Polygon { outline, holes: [box(49.9, 7, 50.1, 7.2)] }) == "[(2, 2), (98, 2)]"
+}
+
 // The spine's tips for a bar with an arm, east of which the bar's area is at most 20. A spike makes
 // a fork in the middle for the limbs to start from, so that the arm's fork is partway along one.
 fn tips_of_bar(arm_width: F64, top: F64) -> Text {
