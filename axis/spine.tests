@@ -1,9 +1,10 @@
 // Compares the spine with a slow model of the rules in NOTES.md. The model is given the whole
 // graph, but not its order or its weights, and measures areas on the polygon itself.
 
-import ../centerlines { Axis, Branch, Line, Polygon, medial_axis }
+import random
+import ../centerlines { Axis, Branch, Line, Point, Polygon, medial_axis }
 import ../model
-import ../shapes { Family, Treatment, generated, warped }
+import ../shapes { Family, Treatment, box, generated, ring, warped }
 import ./chains { Step }
 
 // A branch, taken in one direction.
@@ -109,6 +110,34 @@ test "however its ties go, the spine has at most two tips" (seed: u32) {
   polygon = generated(each(Family.all), each(Treatment.untouched, :turned), seed)
   survey = Survey.new(polygon, medial_axis(polygon, 100.0).spine())
   expect survey.ways_from.count(ways => ways.size == 1) <= 2
+}
+
+// A river from x = 0 to 300, with coves and T-shaped tributaries that are smaller than either end.
+// Its islands may be in any of those, or in midstream.
+fn river_with_islands(seed: u32) -> Polygon {
+  var rng = random.new(seed), outline = ring([300, 4, 300, 0, 0, 0, 0, 4])
+  var spots = ring([12, 2, 95, 1, 205, 3])
+  for at in 0..1 + rng.below(5) {
+    (x, y) = (100.0 + 20.0 * F64(at), 8.0 + 10.0 * rng.float())
+    outline.extend(ring([x - 1.0, 4, x - 1.0, y]))
+    spots.extend(ring([x, y - 1.0, x, 5.0]))
+    if rng.below(2) == 0 {
+      (west, east) = (x - 3.0 - 5.0 * rng.float(), x + 3.0 + 5.0 * rng.float())
+      outline.extend(ring([west, y, west, y + 2.0, east, y + 2.0, east, y]))
+      spots.extend(ring([west + 0.5, y + 1.0, east - 0.5, y + 1.0]))
+    }
+
+    outline.extend(ring([x + 1.0, y, x + 1.0, 4]))
+  }
+
+  rng.shuffle(edit spots)
+  holes = spots[..1 + rng.below(3)].map(spot => box(0, 0, 0.2, 0.2).map(point => point + spot))
+  Polygon { outline, holes }
+}
+
+test "a river's spine runs from end to end, wherever its islands are" (seed: u32) {
+  spine = medial_axis(river_with_islands(seed), 100.0).spine()
+  for end in ring([2, 2, 298, 2]) { expect spine.nodes.any(node => node.position == end) }
 }
 
 // Returns the fork that the spine stops at, given the weights that a cap passes by at each one.
