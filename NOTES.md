@@ -5,7 +5,9 @@
   accuracy, so that a line which strayed that far could leave the shape. The neck is reported, and
   the graph still runs through it.
 - **What is the main spine of a shape with holes?** Taken as: every loop, what joins the loops, and
-  the two largest limbs, so that a river with an island keeps both of its ends.
+  the two largest limbs, so that a river with an island keeps both of its ends. A limb is only what
+  lies beyond the loops. So a tributary that joins beside or between islands takes the place of an
+  end that's smaller than it, and the spine then stops at the last island.
 - **May rings touch?** Some map formats let a hole touch the outline at a point. No loop can go
   around such a hole, so the polygon is refused, and the two edges are named.
 
@@ -28,6 +30,8 @@
   is wider than the stretches beside it, so a square frame has four, unless it's so thin that the
   difference is lost in rounding.
 - A limb takes the heaviest way at each fork. A tie in weight may go either way.
+- Where the loops lie off to one side, as in a cove, the second limb starts on the first, at the last
+  fork where it outweighs the way back to the loops. The first limb's cap starts no earlier.
 - The spine ends at the last major fork in a limb's cap, which is the part that's no longer than
   the shape is wide there. A limb that's all cap ranks below every longer one, and in a shape with
   holes it's never part of the spine. A curve's length is taken as that of its chord.

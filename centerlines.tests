@@ -65,6 +65,19 @@ test "a river keeps both ends when its island is in a cove" {
   expect spine_tips(Polygon { outline, holes: [box(49.9, 7, 50.1, 7.2)] }) == "[(2, 2), (98, 2)]"
 }
 
+test "a large tributary takes the place of a short end only if it joins between the loops" {
+  outline = shapes.ring([0, 0, 100, 0, 100, 4, 52, 4, 52, 24, 48, 24, 48, 4, 0, 4])
+  (west, east) = (box(10, 1, 12, 3), box(60, 1, 62, 3))
+  expect spine_tips(Polygon { outline, holes: [west] }) == "[(2, 2), (98, 2)]"
+  expect spine_tips(Polygon { outline, holes: [west, east] }) == "[(50, 22), (98, 2)]"
+}
+
+test "the spine reaches a second limb that starts near the first one's end" {
+  round_end = round_ring(32, _ => 10.0)[..17].map(at => Point { x: 18.0 + at.y, y: 10.0 - at.x })
+  outline = round_end + shapes.ring([12, 20, 12, 260, 11, 260, 11, 20, 0, 20, 0, 0])
+  expect spine_tips(Polygon { outline, holes: [box(1, 1, 2, 2)] }) == "[(11.5, 259.5), (18, 10)]"
+}
+
 // The spine's tips for a bar with an arm, east of which the bar's area is at most 20. A spike makes
 // a fork in the middle for the limbs to start from, so that the arm's fork is partway along one.
 fn tips_of_bar(arm_width: F64, top: F64) -> Text {

@@ -108,4 +108,10 @@ fn Network.twig_behind(self, exit: Step, swept_beyond: F64) -> Twig {
   Twig { step, weight: swept_beyond + extent.swept - extent.start_wedge }
 }
 
+// The area that a cut would take off at the twig's end, where its weight is for one at its start.
+internal fn Network.weight_at_end(self, twig: Twig) -> F64 {
+  extent = @strands[twig.step.link].extent
+  twig.weight - (extent.swept - extent.start_wedge - extent.end_wedge)
+}
+
 fn is_lighter(a: Twig, b: Twig) -> Bool { a.weight < b.weight }

@@ -8,7 +8,7 @@ internal data Spine { root: Size, has_strand: List<Bool> }
 // The twigs, with those that grow from each node listed heaviest first.
 type Growth { network: read Network, twigs_at: List<List<Twig>>, rounding: F64 }
 
-// A path from the core to a tip, which takes the heaviest twig at each fork. The twigs from
+// A path from a fork to a tip, which takes the heaviest twig at each fork. The twigs from
 // `cap_start` on are its cap: the part that's no longer than the shape is wide where it begins.
 type Limb { twigs: List<Twig>, cap_start: Size }
 
@@ -29,6 +29,9 @@ internal fn Spine.new(network: Network, twigs: [Twig], rounding: F64) -> Spine {
   if has_loops { limbs.retain(limb => limb.cap_start > 0) }
   limbs.sort_by(limb => limb.cap_start == 0)
   limbs.truncate(2)
+  if has_loops and limbs.first() is some(largest) and growth.split(largest) is some(pair) {
+    limbs = pair
+  }
 
   for limb in limbs {
     for twig in limb.twigs { has_strand[twig.step.link] = true }
@@ -51,6 +54,26 @@ fn Growth.limb_from(self, first: Twig) -> Limb {
   }
 
   Limb { twigs, cap_start }
+}
+
+// Loops in a cove or a tributary have only one limb to the rest of the shape. This splits that limb
+// at the last fork where it passes by one that outweighs the way back, and returns both.
+fn Growth.split(self, limb: Limb) -> List<Limb>? {
+  area = @network.area()
+  for fork in reverse 1..limb.twigs.size {
+    way_in = limb.twigs[fork - 1]
+    way_back = area - @network.weight_at_end(way_in)
+    for rival in @twigs_at[way_in.step.to][1..].filter(twig => twig.weight > way_back) {
+      other = @limb_from(rival)
+
+      // The spine may leave out a cap, so that mustn't start before the fork.
+      if other.cap_start > 0 {
+        return [Limb { ..limb, cap_start: max(limb.cap_start, fork) }, other]
+      }
+    }
+  }
+
+  none
 }
 
 // Returns the end of a limb that the spine leaves out, so as not to veer into one corner of a blunt

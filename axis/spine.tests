@@ -68,23 +68,41 @@ fn cap_start(limb: [Way]) -> Size {
   limb.size
 }
 
+// The limbs that grow from this one, and are heavier than all that lies behind their forks.
+fn Survey.offshoots(self, limb: [Way]) -> List<List<Way>> {
+  var ways = List<Way>()
+  for way in limb {
+    (end, sides) = (way.line.end(), way.line.sides[way.line.sides.size - 1])
+    behind =
+      model.area(@polygon) - model.area_beyond(@polygon, end.position, sides.left, sides.right)
+    rivals = @ways_from[way.to].filter(rival => limb.all(own => own.branch != rival.branch))
+    ways.extend(rivals.filter(rival => @weight(rival) > behind))
+  }
+
+  ways.map(way => @limb(way))
+}
+
 // Returns the spine's nodes, in order of their numbers.
 fn Survey.spine(self) -> List<Size> {
   core = @core()
   starts = core.flat_map(node => @ways_from[node]).filter(way => not core.has(way.to))
   all = starts.sorted_by(way => -@weight(way)).map(way => @limb(way))
   bulges = all.filter(limb => cap_start(limb) == 0 and @polygon.holes.is_empty())
-  ranked = all.filter(limb => cap_start(limb) > 0) + bulges
+  long = all.filter(limb => cap_start(limb) > 0)
+  offshoots = long.flat_map(limb => @offshoots(limb)).filter(limb => cap_start(limb) > 0)
+  ranked = (long + offshoots).sorted_by(limb => -@weight(limb[0])) + bulges
   limbs = ranked.first_items(2)
   taken = limbs.flat_map(limb => limb.map(way => way.branch))
 
   var nodes = core
   for limb in limbs {
     passed_by = limb.map(way => @ways_from[way.from].filter(rival => not taken.has(rival.branch)))
-    in_cap = passed_by[cap_start(limb)..].flat_map(rivals => rivals)
+    last_start = limb.find_last_where(way => limbs.any(other => other[0].from == way.from)) else 0
+    cap = max(cap_start(limb), last_start)
+    in_cap = passed_by[cap..].flat_map(rivals => rivals)
 
     var end = limb.size
-    for at in cap_start(limb)..limb.size {
+    for at in cap..limb.size {
       is_major =
         passed_by[at].any(rival => in_cap.all(other => 2.0 * @weight(rival) >= @weight(other)))
       if is_major { end = at }
@@ -96,9 +114,20 @@ fn Survey.spine(self) -> List<Size> {
   nodes.sorted()
 }
 
+// Fills in the holes, and puts a speck of an island next to a tip.
+fn with_island_in_a_corner(polygon: Polygon, seed: u32) -> Polygon {
+  branches = medial_axis(Polygon { ..polygon, holes: [] }, 100.0).branches
+  to_tips =
+    branches.map(branch => branch.line.reversed()).filter(line => line.start().half_width == 0.0)
+  [tip, next, ..] = to_tips[Int(seed) % to_tips.size].points else panic("a branch has a step")
+  speck = ring([0, 0, 1, 0.1, 0.3, 1]).map(point => point * next.half_width * 0.01)
+  Polygon { ..polygon, holes: [speck.map(point => point + tip.position.mix(next.position, 0.1))] }
+}
+
 test "the spine is the one that a slow model chooses" (seed: u32) {
   // A tie may go either way, so these shapes have none.
-  polygon = warped(generated(each(Family.all), :untouched, seed))
+  plain = warped(generated(each(Family.all), :untouched, seed))
+  polygon = if each(false, true) { with_island_in_a_corner(plain, seed) } else { plain }
   whole = medial_axis(polygon, 100.0)
   nodes = Survey.new(polygon, whole).spine()
   expect whole.spine().nodes == nodes.map(node => whole.nodes[node])
@@ -112,11 +141,11 @@ test "however its ties go, the spine has at most two tips" (seed: u32) {
   expect survey.ways_from.count(ways => ways.size == 1) <= 2
 }
 
-// A river from x = 0 to 300, with coves and T-shaped tributaries that are smaller than either end.
-// Its islands may be in any of those, or in midstream.
+// A river from x = 0 to 300, with coves and T-shaped tributaries. Its islands may be in any of
+// those, or in midstream. What lies beyond them at either end is larger than any tributary.
 fn river_with_islands(seed: u32) -> Polygon {
   var rng = random.new(seed), outline = ring([300, 4, 300, 0, 0, 0, 0, 4])
-  var spots = ring([12, 2, 95, 1, 205, 3])
+  var spots = ring([24, 2, 95, 1, 205, 3])
   for at in 0..1 + rng.below(5) {
     (x, y) = (100.0 + 20.0 * F64(at), 8.0 + 10.0 * rng.float())
     outline.extend(ring([x - 1.0, 4, x - 1.0, y]))
