@@ -1,26 +1,41 @@
-// Traces large and awkward polygons, checks each graph as a whole, and prints how long it took.
+// Traces large and awkward polygons, and checks each graph as a whole, and how long it took.
 // An argument sets the number of points.
 
 import centerlines { Axis, Point, Polygon, medial_axis }
 import math { tau }
 import random
+import unix { Process }
 
-type Shape = coast | ellipse | circle | star | spiral | islands | stairs | turned_strip
+type Shape = coast | ellipse | circle | star | spiral | islands | stairs | turned_strip | slots
+
+// No shape takes much over 5 times as long as the coast. Work that grows with the square of the
+// points takes 20 times as long, or more.
+const max_slowdown = 12
 
 fn main() {
-  count = if Env.args() is [arg] { arg.to_int() else panic("expected a number") } else { 4_000 }
+  count = if Env.args() is [arg] { arg.to_int() else panic("expected a number") } else { 12_000 }
+  var coast_ms = 0, too_slow = List<Shape>()
   for shape in Shape.all {
     polygon = polygon_of(shape, count)
-    start = Clock.monotonic()
+    start = cpu_ms()
     axis = medial_axis(polygon, 0.01)
-    Log.line("{shape}: {axis.branches.size} branches in {(Clock.monotonic() - start).ms()} ms")
+    ms = cpu_ms() - start
+    Log.line("{shape}: {axis.branches.size} branches in {ms} ms")
+    if shape is :coast { coast_ms = ms }
+    if ms > max_slowdown * coast_ms { too_slow.push(shape) }
 
     area = ring_area(polygon.outline) - polygon.holes.sum(hole => ring_area(hole))
     if not axis.area.is_near(area, area * 1e-9) { panic("the graph doesn't cover the shape") }
     if axis.spine().loop_count != polygon.holes.size { panic("a hole has no loop") }
     check_some_widths(polygon, axis)
   }
+
+  for shape in too_slow { Log.line("too slow: {shape}") }
+  if not too_slow.is_empty() { panic("a shape took far longer than a coast of its size") }
 }
+
+// Unlike the time on a clock, this doesn't grow while other programs have the processor.
+fn cpu_ms() -> Int { Process.read_clock(:thread) / 1_000_000 }
 
 // The other tests' polygons are too small to show a fault deep in the search for the nearest edge.
 fn check_some_widths(polygon: Polygon, axis: Axis) {
@@ -63,6 +78,7 @@ fn polygon_of(shape: Shape, count: Size) -> Polygon {
     :turned_strip =>
       band(count, (along, side) => Point { x: along, y: 5.0 * side }.rotate(heading(1.0)))
     :islands => return islands(count / 4)
+    :slots => return slots(count / 4)
   }
 
   Polygon { outline }
@@ -88,6 +104,17 @@ fn islands(count: Size) -> Polygon {
 
   square = [(0.0, 0.0), (1.0, 0.0), (1.0, 1.0), (0.0, 1.0)]
   Polygon { outline: square.map(((x, y)) => Point { x, y } * F64(3 * across + 1)), holes }
+}
+
+// A square grille, with one row of long holes.
+fn slots(count: Size) -> Polygon {
+  size = F64(2 * count + 1)
+  holes = List.filled_by(count, i => box(F64(2 * i + 1), 1.0, F64(2 * i + 2), size - 1.0))
+  Polygon { outline: box(0.0, 0.0, size, size), holes }
+}
+
+fn box(left: F64, bottom: F64, right: F64, top: F64) -> List<Point> {
+  [(left, bottom), (right, bottom), (right, top), (left, top)].map(((x, y)) => Point { x, y })
 }
 
 // A ring that goes out along side 0 of a band, and back along side 1.
