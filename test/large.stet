@@ -6,7 +6,23 @@ import math { tau }
 import random
 import unix { Process }
 
-type Shape = coast | ellipse | circle | star | spiral | islands | stairs | turned_strip | slots
+type Shape =
+  | coast
+  | ellipse
+  | circle
+  | star
+  | spiral
+  | islands
+  | stairs
+  | turned_strip
+  | slots
+  | any_grille
+
+// A shape that's drawn at random from a whole kind is tried with several seeds.
+table draws(shape: Shape) -> Int {
+  :any_grille => 3
+  else        => 1
+}
 
 // No shape takes much over 5 times as long as the coast. Work that grows with the square of the
 // points takes 20 times as long, or more.
@@ -16,22 +32,29 @@ fn main() {
   count = if Env.args() is [arg] { arg.to_int() else panic("expected a number") } else { 12_000 }
   var coast_ms = 0, too_slow = List<Shape>()
   for shape in Shape.all {
-    polygon = polygon_of(shape, count)
-    start = cpu_ms()
-    axis = medial_axis(polygon, 0.01)
-    ms = cpu_ms() - start
-    Log.line("{shape}: {axis.branches.size} branches in {ms} ms")
-    if shape is :coast { coast_ms = ms }
-    if ms > max_slowdown * coast_ms { too_slow.push(shape) }
-
-    area = ring_area(polygon.outline) - polygon.holes.sum(hole => ring_area(hole))
-    if not axis.area.is_near(area, area * 1e-9) { panic("the graph doesn't cover the shape") }
-    if axis.spine().loop_count != polygon.holes.size { panic("a hole has no loop") }
-    check_some_widths(polygon, axis)
+    for seed in 1..=draws(shape) {
+      ms = checked_ms(polygon_of(shape, count, seed))
+      Log.line("{shape}: {ms} ms")
+      if shape is :coast { coast_ms = ms }
+      if ms > max_slowdown * coast_ms { too_slow.push(shape) }
+    }
   }
 
   for shape in too_slow { Log.line("too slow: {shape}") }
   if not too_slow.is_empty() { panic("a shape took far longer than a coast of its size") }
+}
+
+// Checks a polygon's graph, and returns how long it took to trace.
+fn checked_ms(polygon: Polygon) -> Int {
+  start = cpu_ms()
+  axis = medial_axis(polygon, 0.01)
+  ms = cpu_ms() - start
+
+  area = ring_area(polygon.outline) - polygon.holes.sum(hole => ring_area(hole))
+  if not axis.area.is_near(area, area * 1e-9) { panic("the graph doesn't cover the shape") }
+  if axis.spine().loop_count != polygon.holes.size { panic("a hole has no loop") }
+  check_some_widths(polygon, axis)
+  ms
 }
 
 // Unlike the time on a clock, this doesn't grow while other programs have the processor.
@@ -63,8 +86,8 @@ fn clearance(rings: [List<Point>], point: Point) -> F64 {
   least
 }
 
-fn polygon_of(shape: Shape, count: Size) -> Polygon {
-  var rng = random.new(1)
+fn polygon_of(shape: Shape, count: Size, seed: Int) -> Polygon {
+  var rng = random.new(seed)
   outline = match shape {
     :coast => round_ring(count, angle => coast_radius(angle) + rng.float())
     :ellipse => round_ring(count, _ => 1000.0).map(point => Point { ..point, y: point.y / 3.0 })
@@ -79,6 +102,7 @@ fn polygon_of(shape: Shape, count: Size) -> Polygon {
       band(count, (along, side) => Point { x: along, y: 5.0 * side }.rotate(heading(1.0)))
     :islands => return islands(count / 4)
     :slots => return slots(count / 4)
+    :any_grille => return any_way_round(slots(count / 4), edit rng)
   }
 
   Polygon { outline }
@@ -111,6 +135,17 @@ fn slots(count: Size) -> Polygon {
   size = F64(2 * count + 1)
   holes = List.filled_by(count, i => box(F64(2 * i + 1), 1.0, F64(2 * i + 2), size - 1.0))
   Polygon { outline: box(0.0, 0.0, size, size), holes }
+}
+
+// Turns a polygon by any angle, and has its rings start at any point and run either way.
+fn any_way_round(polygon: Polygon, edit rng: random.Rng) -> Polygon {
+  (turn, shift, is_backward) = (heading(tau * rng.float()), rng.below(1_000), rng.below(2) == 0)
+  rings = polygon.rings().map(ring => {
+    turned = List.filled_by(ring.size, i => ring[(i + shift) % ring.size].rotate(turn))
+    if is_backward { turned.reversed() } else { turned }
+  })
+
+  Polygon { outline: rings[0], holes: rings[1..] }
 }
 
 fn box(left: F64, bottom: F64, right: F64, top: F64) -> List<Point> {
