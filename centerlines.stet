@@ -11,7 +11,7 @@ import ./shape/border { Border }
 import ./shape/plane
 import ./shape/polygon as polygons
 import ./shape/site_tree { SiteTree }
-import ./shape/validity { check_rings }
+import ./shape/validity { check_edges, why_unreachable }
 import ./tracing/skeleton { Skeleton }
 
 pub type Point = plane.Point
@@ -31,11 +31,14 @@ pub type Neck = necks.Neck
 pub fn medial_axis(polygon: Polygon, accuracy: F64) -> Axis fails Problem {
   border = Border.new(polygon)
   tree = SiteTree.new(border)
-  check_rings(border, tree)
+  check_edges(border, tree)
+
+  skeleton = Skeleton.new(border, tree)
+  if skeleton.unreached_hole(border) is some(hole) { fail why_unreachable(border, hole) }
 
   // Any finer, and the rounding of the coordinates would be a large part of the error.
   finest = 100.0 * border.rounding()
   if not (accuracy >= finest) { fail Problem.accuracy_too_fine(finest) }
 
-  assemble(border, Skeleton.new(border, tree), accuracy)
+  assemble(border, skeleton, accuracy)
 }

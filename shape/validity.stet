@@ -1,16 +1,14 @@
-// Checks that a border has a clear inside.
+// Checks that a border's edges don't meet, and says why a hole isn't inside the shape.
 
 import ./border { Border }
 import ./plane { Point, Segment }
 import ./polygon { Problem }
 import ./site_tree { Hull, SiteTree }
 
-pub fn check_rings(border: Border, tree: SiteTree) {
+pub fn check_edges(border: Border, tree: SiteTree) {
   for at, site in border.sites {
     if not site.is_corner() { check_edge(border, tree, at) }
   }
-
-  for hole in 1..border.rings.size { check_hole(border, tree, hole) }
 }
 
 // An edge may only meet its two neighbors.
@@ -25,23 +23,23 @@ fn check_edge(border: Border, tree: SiteTree, at: Size) {
   }
 }
 
-// A line from a hole to the outside crosses each ring around that hole an odd number of times.
-fn check_hole(border: Border, tree: SiteTree, hole: Size) {
-  // The line slants, so that it seldom runs along a whole row of holes.
+// Says what's wrong with a hole that can't be reached from just inside the outline. A line from it
+// to the outside crosses each ring around it an odd number of times.
+pub fn why_unreachable(border: Border, hole: Size) -> Problem {
   start = border.sites[border.rings[hole].first].segment.start
-  way_out = Segment { start, end: start + Point { x: 3.0, y: 1.85 } * border.scale }
+  way_out = Segment { start, end: Point { ..start, x: 2.0 * border.scale } }
 
-  var around = Set<Size>()
-  for near in edges_near(border, tree, way_out) {
-    edge = border.sites[near]
-    ring = edge.side.place().ring
-    if ring != hole and edge.segment.straddles(way_out) and way_out.straddles(edge.segment) {
-      if not around.swap_remove(ring) { around.add(ring) }
+  var is_around = List.filled(border.rings.size, false)
+  for site in border.sites {
+    ring = site.side.place().ring
+    if ring != hole and site.segment.straddles(way_out) and way_out.straddles(site.segment) {
+      is_around[ring] = not is_around[ring]
     }
   }
 
-  if not around.swap_remove(0) { fail Problem.hole_outside(hole) }
-  if around.keys().first() is some(other) { fail Problem.hole_in_hole(hole, other) }
+  if not is_around[0] { return :hole_outside(hole) }
+  other = is_around[1..].find(true) else panic("only another hole can hide one that's inside")
+  :hole_in_hole(hole, other + 1)
 }
 
 fn edges_near(border: Border, tree: SiteTree, segment: Segment) -> List<Size> {

@@ -1,11 +1,11 @@
 import random
+import ../centerlines { medial_axis }
 import ../model
 import ../shapes { box, generated, ring, with_random_change }
 import ./polygon { Place, Polygon }
 
 fn check(outline: List<Point>, holes: List<List<Point>>) {
-  border = Border.new(Polygon { outline, holes })
-  check_rings(border, SiteTree.new(border))
+  _ = medial_axis(Polygon { outline, holes }, 1.0)
 }
 
 test "edges that cross are named" {

@@ -13,7 +13,7 @@ pub data Skeleton { discs: List<Disc>, arcs: List<Arc> }
 // A way out of a disc that's still to be followed.
 type Opening { from: Size, course: Course }
 
-// The border has to be valid.
+// Traces the region just inside the outline. No two edges of the border may cross or touch.
 pub fn Skeleton.new(border: Border, tree: SiteTree) -> Skeleton {
   left = border.sites.find_where(site => not site.is_smooth)
     else panic("every outline has a convex corner")
@@ -40,6 +40,16 @@ pub fn Skeleton.new(border: Border, tree: SiteTree) -> Skeleton {
   }
 
   skeleton
+}
+
+// Returns a hole that no disc touched, which is one that isn't inside the shape.
+pub fn Skeleton.unreached_hole(self, border: Border) -> Size? {
+  var is_reached = List.filled(border.rings.size, false)
+  for arc in @arcs {
+    for site in [arc.left, arc.right] { is_reached[border.sites[site].side.place().ring] = true }
+  }
+
+  is_reached.find(false)
 }
 
 // Names a disc by the sites that it touches, in the same way whichever arc led to it. Only one disc
