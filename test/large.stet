@@ -17,6 +17,7 @@ type Shape =
   | turned_strip
   | slots
   | any_grille
+  | chipped_circle
 
 // A shape that's drawn at random from a whole kind is tried with several seeds.
 table draws(shape: Shape) -> Int {
@@ -92,6 +93,7 @@ fn polygon_of(shape: Shape, count: Size, seed: Int) -> Polygon {
     :coast => round_ring(count, angle => coast_radius(angle) + rng.float())
     :ellipse => round_ring(count, _ => 1000.0).map(point => Point { ..point, y: point.y / 3.0 })
     :circle => round_ring(count, _ => 1000.0)
+    :chipped_circle => copy round_ring(count, _ => 1000.0)[1..]
     :star => round_ring(count, _ => 100.0 + 900.0 * rng.float())
     :spiral =>
       band(count, (along, side) => heading(along.sqrt()) * (4.0 + along.sqrt() + 3.0 * side))
