@@ -18,11 +18,12 @@ type Shape =
   | slots
   | any_grille
   | chipped_circle
+  | any_arcs
 
 // A shape that's drawn at random from a whole kind is tried with several seeds.
 table draws(shape: Shape) -> Int {
-  :any_grille => 3
-  else        => 1
+  :any_grille or :any_arcs => 3
+  else                     => 1
 }
 
 // No shape takes much over 5 times as long as the coast. Work that grows with the square of the
@@ -104,6 +105,7 @@ fn polygon_of(shape: Shape, count: Size, seed: Int) -> Polygon {
       band(count, (along, side) => Point { x: along, y: 5.0 * side }.rotate(heading(1.0)))
     :islands => return islands(count / 4)
     :slots => return slots(count / 4)
+    :any_arcs => return any_way_round(uneven_circle(count, edit rng), edit rng)
     :any_grille => return any_way_round(slots(count / 4), edit rng)
   }
 
@@ -137,6 +139,21 @@ fn slots(count: Size) -> Polygon {
   size = F64(2 * count + 1)
   holes = List.filled_by(count, i => box(F64(2 * i + 1), 1.0, F64(2 * i + 2), size - 1.0))
   Polygon { outline: box(0.0, 0.0, size, size), holes }
+}
+
+// A circle made of a few arcs, each of which has its points a different distance apart.
+fn uneven_circle(count: Size, edit rng: random.Rng) -> Polygon {
+  joints = ([0.0, tau].list() + List.filled_by(1 + rng.below(3), _ => tau * rng.float())).sorted_by(
+    angle => angle
+  )
+  steps = count / (joints.size - 1)
+  var outline = List<Point>()
+  for at in 1..joints.size {
+    step = (joints[at] - joints[at - 1]) / F64(steps)
+    outline.extend(List.filled_by(steps, i => heading(joints[at - 1] + step * F64(i)) * 1000.0))
+  }
+
+  Polygon { outline }
 }
 
 // Turns a polygon by any angle, and has its rings start at any point and run either way.
