@@ -1,7 +1,8 @@
 // Finds the sites that are near a disc or a line.
 //
 // Each group of sites is bounded by a capsule and not a box, since a capsule stays tight around a
-// stretch of a smooth border, whichever way it runs.
+// stretch of a smooth border, whichever way it runs. But around an arc of a circle, a capsule
+// bulges into every disc that nearly fills that circle. So an arc is bounded by an annulus too.
 
 import ./border { Border, Run, relative_rounding }
 import ./plane { Disc, Point, Segment, distance, unit }
@@ -9,8 +10,12 @@ import ./plane { Disc, Point, Segment, distance, unit }
 // All the points within `radius` of a segment.
 pub type Capsule { core: Segment, radius: F64 }
 
+// All the points whose distance from `center` is between `inner` and `outer`.
+type Annulus { center: Point, inner: F64, outer: F64 }
+
 pub type Cluster {
-  pub readonly bounds: Capsule,
+  bounds: Capsule,
+  annulus: Annulus? = none,
   // All of the cluster's sites are in this run.
   pub readonly sites: Run,
   halves: (Size, Size)?,
@@ -31,13 +36,43 @@ pub fn SiteTree.new(border: Border) -> SiteTree {
 // allow(may-not-terminate): Each call has half of the run.
 fn SiteTree.add_run(edit self, border: Border, sites: Run) -> Size {
   if sites.first == sites.last {
-    bounds = Capsule { core: border.sites[sites.first].segment, radius: 0.0 }
+    // A small annulus magnifies the rounding in its capsule, so each capsule allows for its own.
+    bounds = Capsule { core: border.sites[sites.first].segment, radius: border.rounding() }
     return @add(Cluster { bounds, sites, halves: none })
   }
 
   middle = (sites.first + sites.last) / 2
   first_half = @add_run(border, Run { ..sites, last: middle })
-  @add_pair(first_half, @add_run(border, Run { ..sites, first: middle + 1 }))
+  whole = @add_pair(first_half, @add_run(border, Run { ..sites, first: middle + 1 }))
+  @clusters[whole].annulus = annulus_around(border, sites, @clusters[whole].bounds)
+  whole
+}
+
+// Returns none unless the sites lie close to an arc.
+fn annulus_around(border: Border, run: Run, bounds: Capsule) -> Annulus? {
+  sites = border.sites[run.first..run.last + 1]
+  (start, end) = (sites[0].segment.start, sites[sites.size - 1].segment.end)
+  center = circumcenter(start, sites[sites.size / 2].segment.start, end)
+
+  // No disc could fill a circle that's farther off, and its rounding would outgrow a hull's
+  // padding.
+  if not center.is_finite() or center.max_abs_component() > border.scale { return none }
+
+  var inner = F64.infinity(), outer = distance(center, start)
+  for site in sites {
+    inner = min(inner, site.segment.distance_to(center))
+    outer = max(outer, distance(center, site.segment.end))
+  }
+
+  is_thin = outer - inner < min(bounds.radius, inner) / 4.0
+  if is_thin { Annulus { center, inner, outer } } else { none }
+}
+
+// It isn't finite if the three are in line.
+fn circumcenter(a: Point, b: Point, c: Point) -> Point {
+  (to_b, to_c) = (b - a, c - a)
+  across = to_b * to_c.length_squared() - to_c * to_b.length_squared()
+  a + across.perpendicular() / (2.0 * to_b.cross(to_c))
 }
 
 // Gathers clusters by halving them across the direction in which they're most spread out.
@@ -88,6 +123,15 @@ fn Capsule.reach_from(self, segment: Segment) -> F64 {
   max(segment.distance_to(@core.start), segment.distance_to(@core.end)) + @radius
 }
 
+// Nothing that's in both the annulus and the capsule is nearer than this to the point. It measures
+// along each ray from the center through the capsule, from the point's foot to the inner circle.
+fn Annulus.gap(self, capsule: Capsule, point: Point) -> F64 {
+  offset = point - @center
+  along = max((capsule.core.start - @center).dot(offset), (capsule.core.end - @center).dot(offset))
+    + capsule.radius * offset.length()
+  @inner - max(along / @inner, along / @outer)
+}
+
 // The convex hull of two discs.
 pub type Hull { ends: [Disc; 2], flank_normals: [Point; 2] }
 
@@ -112,7 +156,12 @@ pub fn Hull.of_segment(border: Border, segment: Segment) -> Hull {
 
 // Looks for a direction in which the two are apart. A poor choice of direction can only make this
 // true when it needn't be.
-pub fn Hull.may_touch(self, capsule: Capsule) -> Bool {
+pub fn Hull.may_touch(self, cluster: Cluster) -> Bool {
+  capsule = cluster.bounds
+  if cluster.annulus is some(annulus) {
+    if @ends.all(end => annulus.gap(capsule, end.center) > end.radius) { return false }
+  }
+
   if @flank_normals.any(normal => @is_apart(capsule, normal)) { return false }
   not @ends.any(end => @is_apart(capsule, unit(capsule.core.nearest_to(end.center) - end.center)))
 }
@@ -147,8 +196,13 @@ pub fn Search.next(edit self, is_wanted: fn(Cluster) -> Bool) -> Size? {
 }
 
 fn Search.enqueue(edit self, cluster: Size) {
-  bounds = @tree.clusters[cluster].bounds
-  @waiting.push(Lead { cluster, gap: bounds.core.distance_to(@origin) - bounds.radius }, is_nearer)
+  @waiting.push(Lead { cluster, gap: @tree.clusters[cluster].gap(@origin) }, is_nearer)
+}
+
+// None of the cluster's sites is nearer than this to the point.
+fn Cluster.gap(self, point: Point) -> F64 {
+  to_capsule = @bounds.core.distance_to(point) - @bounds.radius
+  if @annulus is some(annulus) { max(to_capsule, annulus.gap(@bounds, point)) } else { to_capsule }
 }
 
 fn is_nearer(a: Lead, b: Lead) -> Bool { a.gap < b.gap }

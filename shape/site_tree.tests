@@ -1,7 +1,15 @@
 import random
+import ../shapes { round_ring }
 import ./polygon { Polygon }
 
 fn any_point(edit rng: random.Rng) -> Point { Point { x: rng.float(), y: rng.float() } }
+
+fn sites_near(border: Border, hull: Hull, origin: Point) -> List<Size> {
+  tree = SiteTree.new(border)
+  var search = tree.search(origin), found = List<Size>()
+  while search.next(cluster => hull.may_touch(cluster)) is some(site) { found.push(site) }
+  found
+}
 
 test "a search finds the sites that touch a hull, and no others" (seed: u32) {
   var rng = random.new(seed)
@@ -13,11 +21,7 @@ test "a search finds the sites that touch a hull, and no others" (seed: u32) {
   border = Border.new(Polygon { outline: rings[0], holes: rings[1..] })
   first = Disc { center: any_point(edit rng), radius: 0.3 * rng.float() }
   second = Disc { center: any_point(edit rng), radius: 0.3 * rng.float() }
-  hull = Hull.new(border, first, second)
-
-  tree = SiteTree.new(border)
-  var search = tree.search(first.center), found = List<Size>()
-  while search.next(cluster => hull.may_touch(cluster.bounds)) is some(site) { found.push(site) }
+  found = sites_near(border, Hull.new(border, first, second), first.center)
 
   for at, site in border.sites {
     gaps = List.filled_by(201, step => {
@@ -28,5 +32,27 @@ test "a search finds the sites that touch a hull, and no others" (seed: u32) {
 
     if gaps.any(gap => gap <= 0.0) { expect found.count(each => each == at) == 1 }
     if gaps.all(gap => gap > 0.01) { expect not found.has(at) }
+  }
+}
+
+test "a search finds the sites of an arc that a disc only just touches" (seed: u32) {
+  var rng = random.new(seed)
+  (center, radius) = (any_point(edit rng), 0.1.powi(rng.below(8)))
+  wobble = 0.1.powi(1 + rng.below(16))
+  circle = round_ring(60, _ => radius * (1.0 + wobble * rng.float()))
+  border = Border.new(Polygon { outline: circle[rng.below(50)..].map(point => point + center) })
+
+  near = center + (any_point(edit rng) - 0.5) * 10.0 * 0.1.powi(rng.below(16))
+  reach = border.sites[rng.below(border.sites.size)].segment.distance_to(near)
+  step = (any_point(edit rng) - 0.5) * each(0.0, wobble, radius)
+  hull = Hull.new(
+    border,
+    Disc { center: near - step, radius: reach },
+    Disc { center: near + step, radius: reach },
+  )
+
+  found = sites_near(border, hull, near)
+  for at, site in border.sites {
+    if site.segment.distance_to(near) <= reach { expect found.has(at) }
   }
 }

@@ -45,7 +45,7 @@ pub fn why_unreachable(border: Border, hole: Size) -> Problem {
 fn edges_near(border: Border, tree: SiteTree, segment: Segment) -> List<Size> {
   hull = Hull.of_segment(border, segment)
   var search = tree.search(segment.start), edges = List<Size>()
-  while search.next(cluster => hull.may_touch(cluster.bounds)) is some(site) {
+  while search.next(cluster => hull.may_touch(cluster)) is some(site) {
     if not border.sites[site].is_corner() { edges.push(site) }
   }
 

@@ -82,7 +82,7 @@ fn Trial.exact(self) -> Sweep<Exact> { Sweep<Exact>.new(@border, @course, @end) 
 
 fn Trial.may_meet(self, cluster: Cluster) -> Bool {
   if @course.has_behind(@border, cluster.sites) { return false }
-  if @reach is some(hull) { hull.may_touch(cluster.bounds) } else { true }
+  if @reach is some(hull) { hull.may_touch(cluster) } else { true }
 }
 
 // Ends the trial at an event, if that happens, and no later than its present end.
