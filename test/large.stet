@@ -19,6 +19,7 @@ type Shape =
   | any_grille
   | chipped_circle
   | any_arcs
+  | square_spiral
 
 // A shape that's drawn at random from a whole kind is tried with several seeds.
 table draws(shape: Shape) -> Int {
@@ -98,6 +99,7 @@ fn polygon_of(shape: Shape, count: Size, seed: Int) -> Polygon {
     :star => round_ring(count, _ => 100.0 + 900.0 * rng.float())
     :spiral =>
       band(count, (along, side) => heading(along.sqrt()) * (4.0 + along.sqrt() + 3.0 * side))
+    :square_spiral => angular_spiral(count, sides: 4)
     :stairs => band(count, (along, side) => {
       Point { x: (along / 2.0).ceil() - 3.0 * side, y: (along / 2.0).floor() + 3.0 * side }
     })
@@ -169,6 +171,13 @@ fn any_way_round(polygon: Polygon, edit rng: random.Rng) -> Polygon {
 
 fn box(left: F64, bottom: F64, right: F64, top: F64) -> List<Point> {
   [(left, bottom), (right, bottom), (right, top), (left, top)].map(((x, y)) => Point { x, y })
+}
+
+fn angular_spiral(count: Size, sides: Int) -> List<Point> {
+  band(count, (along, side) => {
+    turns = along / F64(sides)
+    heading(tau * turns) * (4.0 + 2.0 * turns + side)
+  })
 }
 
 // A ring that goes out along side 0 of a band, and back along side 1.
