@@ -20,11 +20,13 @@ type Shape =
   | chipped_circle
   | any_arcs
   | square_spiral
+  | any_spiral
+  | any_chevrons
 
 // A shape that's drawn at random from a whole kind is tried with several seeds.
 table draws(shape: Shape) -> Int {
-  :any_grille or :any_arcs => 3
-  else                     => 1
+  :any_grille or :any_arcs or :any_spiral => 3
+  else                                    => 1
 }
 
 // No shape takes much over 5 times as long as the coast. Work that grows with the square of the
@@ -108,6 +110,11 @@ fn polygon_of(shape: Shape, count: Size, seed: Int) -> Polygon {
     :islands => return islands(count / 4)
     :slots => return slots(count / 4)
     :any_arcs => return any_way_round(uneven_circle(count, edit rng), edit rng)
+    :any_spiral => {
+      (sides, stretch) = (3 + rng.below(6), 1.0 + 4.0 * rng.float())
+      angular_spiral(count, sides).map(point => Point { ..point, y: point.y / stretch })
+    }
+    :any_chevrons => return any_way_round(chevrons(count / 6), edit rng)
     :any_grille => return any_way_round(slots(count / 4), edit rng)
   }
 
@@ -140,6 +147,17 @@ fn islands(count: Size) -> Polygon {
 fn slots(count: Size) -> Polygon {
   size = F64(2 * count + 1)
   holes = List.filled_by(count, i => box(F64(2 * i + 1), 1.0, F64(2 * i + 2), size - 1.0))
+  Polygon { outline: box(0.0, 0.0, size, size), holes }
+}
+
+// Holes in the shape of an L, each wrapped around the one before.
+fn chevrons(count: Size) -> Polygon {
+  holes = List.filled_by(count, i => {
+    (inner, outer) = (F64(2 * i + 2), F64(2 * i + 3))
+    box(1.0, 1.0, outer, outer)[1..] + box(1.0, 1.0, inner, inner)[1..].reversed()
+  })
+
+  size = F64(2 * count + 2)
   Polygon { outline: box(0.0, 0.0, size, size), holes }
 }
 
