@@ -24,12 +24,12 @@ pub type Cluster {
 // Each cluster comes after its halves, so the last one is the whole border.
 pub type SiteTree { clusters: List<Cluster> }
 
+// A run that bends may wind around others, which its capsule would swallow. So only slim stretches
+// keep their ring's order, and those are grouped by where they lie.
 pub fn SiteTree.new(border: Border) -> SiteTree {
-  var tree = SiteTree { clusters: [] }
-  var rings = border.rings.map(ring => tree.add_run(border, ring))
-
-  // The outline is kept apart, since its bounds would swallow any holes that it was grouped with.
-  if rings.size > 1 { _ = tree.add_pair(rings[0], tree.add_group(edit rings[1..])) }
+  var tree = SiteTree { clusters: [] }, stretches = List<Size>()
+  for ring in border.rings { tree.gather_slim(tree.add_run(border, ring), edit stretches) }
+  _ = tree.add_group(edit stretches)
   tree
 }
 
@@ -75,6 +75,18 @@ fn circumcenter(a: Point, b: Point, c: Point) -> Point {
   a + across.perpendicular() / (2.0 * to_b.cross(to_c))
 }
 
+// Takes a cluster apart, until each piece is slim or is a single site.
+// allow(may-not-terminate): A cluster comes after its halves.
+fn SiteTree.gather_slim(self, cluster: Size, edit stretches: List<Size>) {
+  Cluster { bounds, halves, .. } = @clusters[cluster]
+  is_slim = 16.0 * bounds.radius < distance(bounds.core.start, bounds.core.end)
+  if not is_slim and halves is some((first, second)) {
+    for half in [first, second] { @gather_slim(half, edit stretches) }
+  } else {
+    stretches.push(cluster)
+  }
+}
+
 // Gathers clusters by halving them across the direction in which they're most spread out.
 // allow(may-not-terminate): Each call has half of the members, and at least one.
 fn SiteTree.add_group(edit self, edit members: [Size]) -> Size {
@@ -93,7 +105,10 @@ fn SiteTree.add_group(edit self, edit members: [Size]) -> Size {
   @add_pair(first_half, @add_group(edit members[middle..]))
 }
 
-fn SiteTree.anchor(self, cluster: Size) -> Point { @clusters[cluster].bounds.core.start }
+fn SiteTree.anchor(self, cluster: Size) -> Point {
+  core = @clusters[cluster].bounds.core
+  (core.start + core.end) / 2.0
+}
 
 fn SiteTree.add_pair(edit self, first: Size, second: Size) -> Size {
   (a, b) = (@clusters[first], @clusters[second])
