@@ -3,11 +3,14 @@
 ## Open questions
 - **When is the accuracy too coarse for a neck?** Taken as: the neck's half-width is less than the
   accuracy, so that a line which strayed that far could leave the shape. The neck is reported, and
-  the graph still runs through it.
+  the graph still runs through it. A strip or a dead end that's that thin all along isn't reported.
 - **What is the main spine of a shape with holes?** Taken as: every loop, what joins the loops, and
   the two largest limbs, so that a river with an island keeps both of its ends. A limb is only what
   lies beyond the loops. So a tributary that joins beside or between islands takes the place of an
   end that's smaller than it, and the spine then stops at the last island.
+- **Should a thin tail beat a heavier blunt end?** Taken as: only where the limbs start, at the fork
+  that the area balances on. At every other fork, the heavier way wins. So a change too small to see
+  can add or drop a long tail, if it moves that fork. REVIEWS.md has two such shapes.
 - **May rings touch?** Some map formats let a hole touch the outline at a point. No loop can go
   around such a hole, so the polygon is refused, and the two edges are named.
 

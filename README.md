@@ -55,8 +55,12 @@ longer program, which draws a lake and a letter as SVG.
   sharp tip, and stops short of a blunt end. For a square or a circle, it's just the center. If
   there are holes, it also has every loop, and what joins them.
 
-A coastline of 100,000 points takes about 1.5 seconds. The slowest shapes that were tried at that
-size, a tight spiral and a grid of 25,000 holes, take about 7. None took much over 200 MB.
+A coastline of 100,000 points takes about 3 seconds and 200 MB. Spirals, circles and grilles of that
+size take about twice as long, and a field of 25,000 holes up to six times. Three kinds of shape are
+known to slow down much more as they grow:
+- Thousands of holes on one exact circle, with nothing in the middle: 7 seconds for 2,000.
+- A spiral that's also far longer than it's wide: 30 seconds for 1,000 turns, at 200 to 1.
+- Long slots of uneven lengths, side by side: a minute and 460 MB for 25,000.
 
 ## How it works
 A disc rolls along the border, growing and shrinking to touch both sides, and the graph forks where
@@ -103,7 +107,8 @@ polygons, full of ties and near ties, are compared with a slow and plain model t
 
 The choice of spine and the list of necks are compared with models too, on generated polygons that
 have no ties. Where there are ties, they're tested on examples, and on generated polygons only for
-this: the spine has at most two tips, and turning a shape doesn't change its necks.
+this: the spine has at most two tips, and turning a shape doesn't change its necks. Generated
+rivers test that the spine keeps two large ends, wherever the islands are.
 
 test/large.stet runs large shapes, and checks their areas, their loop counts and a sample of their
-half-widths.
+half-widths, and that none takes 12 times as long as a coastline.
