@@ -163,9 +163,8 @@ fn chevrons(count: Size) -> Polygon {
 
 // A circle made of a few arcs, each of which has its points a different distance apart.
 fn uneven_circle(count: Size, edit rng: random.Rng) -> Polygon {
-  joints = ([0.0, tau].list() + List.filled_by(1 + rng.below(3), _ => tau * rng.float())).sorted_by(
-    angle => angle
-  )
+  cuts = List.filled_by(1 + rng.below(3), _ => tau * rng.float())
+  joints = (cuts + [0.0, tau]).sorted_by(angle => angle)
   steps = count / (joints.size - 1)
   var outline = List<Point>()
   for at in 1..joints.size {
