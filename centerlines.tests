@@ -1,19 +1,35 @@
 import random
 import ./model
 import ./rules
-import ./shapes { Family, Treatment, box, generated, letter_l, moved, round_ring, solid }
+import ./shapes {
+  Family, Treatment, box, generated, letter_l, moved, round_ring, solid, subdivided,
+}
+
+fn tips_of(axis: Axis) -> List<Point> {
+  var tips = List<Point>()
+  for at, node in axis.nodes {
+    degree = axis.branches.sum(branch => Int(branch.from == at) + Int(branch.to == at))
+    if degree <= 1 { tips.push(node.position) }
+  }
+
+  tips
+}
 
 // Returns the tips of the spine, rounded and sorted.
 fn spine_tips(polygon: Polygon) -> Text {
-  spine = medial_axis(polygon, 0.01).spine()
-  var tips = List<(F64, F64)>()
-  for at, node in spine.nodes {
-    degree = spine.branches.sum(branch => Int(branch.from == at) + Int(branch.to == at))
-    rounded = node.position.map(value => value.round_to(1) + 0.0)
-    if degree <= 1 { tips.push((rounded.x, rounded.y)) }
-  }
+  tips = tips_of(medial_axis(polygon, 0.01).spine())
+  rounded = tips.map(tip => (tip.x.round_to(1) + 0.0, tip.y.round_to(1) + 0.0))
+  "{rounded.sorted_by(tip => tip)}"
+}
 
-  "{tips.sorted_by(tip => tip)}"
+fn is_at(point: Point, x: F64, y: F64) -> Bool { plane.distance(point, Point { x, y }) <= 0.001 }
+
+// Expects the spine to have just these tips, once the shape is turned and the spine is turned back.
+fn expect_tips(polygon: Polygon, expected: [F64], angle: F64 = 0.0) {
+  spine = medial_axis(shapes.turned_by(polygon, angle), 0.01).spine()
+  tips = tips_of(spine).map(tip => tip.rotate(shapes.heading(-angle)))
+  expect tips.size == expected.size / 2
+  for Point { x, y } in shapes.ring(expected) { expect tips.any(tip => is_at(tip, x, y)) }
 }
 
 test "a rectangle's spine runs between its long edges" {
@@ -37,6 +53,21 @@ test "the spine stops short of a blunt end, and runs into a sharp one" {
 test "the spine takes the two largest arms" {
   tee = solid([-9, 0, 3, 0, 3, 2, 1, 2, 1, 7, -1, 7, -1, 2, -9, 2])
   expect spine_tips(tee) == "[(-8, 1), (0, 6)]"
+}
+
+fn bar_with_a_hair() -> Polygon {
+  solid([0, 0, 100, 0, 100, 10, 93.1, 10, 93.1, 18, 93, 18, 93, 10, 0, 10])
+}
+
+test "the spine passes by a hair, however the bar is turned or its edges are divided" {
+  expect_tips(subdivided(bar_with_a_hair(), each(1, 3)), [5, 5, 95, 5], angle: each(0.0, 0.3))
+}
+
+test "a hair is a side branch with its own weight" {
+  whole = medial_axis(bar_with_a_hair(), 0.01)
+  [hair] = whole.branches.filter(branch => is_at(whole.nodes[branch.to].position, 93.05, 17.95))
+    else panic("expected one branch up the hair")
+  expect hair.weight.is_near(0.8, 0.01)
 }
 
 test "a thin tail counts for more than a large corner" {

@@ -23,12 +23,18 @@ pub fn letter_l() -> Polygon { solid([0, 0, 10, 0, 10, 2, 2, 2, 2, 10, 0, 10]) }
 pub fn round_ring(count: Size, radius: fn(F64) -> F64) -> List<Point> {
   List.filled_by(count, i => {
     angle = tau * F64(i) / F64(count)
-    Point { x: angle.cos(), y: angle.sin() } * radius(angle)
+    heading(angle) * radius(angle)
   })
 }
 
 pub fn moved(polygon: Polygon, move: fn(Point) -> Point) -> Polygon {
   Polygon { outline: polygon.outline.map(move), holes: polygon.holes.map(hole => hole.map(move)) }
+}
+
+pub fn heading(angle: F64) -> Point { Point { x: angle.cos(), y: angle.sin() } }
+
+pub fn turned_by(polygon: Polygon, angle: F64) -> Polygon {
+  moved(polygon, point => point.rotate(heading(angle)))
 }
 
 // Most of these are full of ties.
@@ -47,13 +53,12 @@ pub fn generated(family: Family, treatment: Treatment, seed: u32) -> Polygon {
   }
 
   angle = tau * rng.float()
-  heading = Point { x: angle.cos(), y: angle.sin() }
   match treatment {
     :untouched => polygon
-    :subdivided => subdivided(polygon)
+    :subdivided => subdivided(polygon, 2)
     :tenths => moved(polygon, point => point * 1.1 + 0.3)
-    :turned => moved(subdivided(polygon), point => point.rotate(heading))
-    :far_away => moved(polygon, point => point.rotate(heading) + 5e6)
+    :turned => turned_by(subdivided(polygon, 2), angle)
+    :far_away => moved(turned_by(polygon, angle), point => point + 5e6)
   }
 }
 
@@ -65,9 +70,13 @@ pub fn warped(polygon: Polygon) -> Polygon {
   })
 }
 
-fn subdivided(polygon: Polygon) -> Polygon {
+// Divides each edge into equal parts.
+pub fn subdivided(polygon: Polygon, parts: Size) -> Polygon {
   rings = polygon.rings().map(points => {
-    List.filled_by(2 * points.size, i => (points[i / 2] + points[(i + 1) / 2 % points.size]) / 2.0)
+    List.filled_by(parts * points.size, i => {
+      (start, end) = (points[i / parts], points[(i / parts + 1) % points.size])
+      (start * F64(parts - i % parts) + end * F64(i % parts)) / F64(parts)
+    })
   })
 
   Polygon { outline: rings[0], holes: rings[1..] }
