@@ -70,6 +70,26 @@ test "a hair is a side branch with its own weight" {
   expect hair.weight.is_near(0.8, 0.01)
 }
 
+test "a hairy bar has one spine, which takes no hair unless it's in a corner" (seed: u32) {
+  var rng = random.new(seed)
+  length = 11.0 + 30.0 * rng.float()
+  bar = shapes.bar_with_tails(length, max_width: 0.05, edit rng)
+  tips = tips_of(medial_axis(bar, 0.01).spine()).flat_map(tip => [tip.x, tip.y].list())
+  expect_tips(subdivided(bar, each(1, 3)), tips, angle: each(0.0, 7.0 * rng.float()))
+
+  // A hair's area is at most 3, and the last 2.5 of a corner has more than that.
+  has_bare_corners = box(0, 0, length, 10).all(corner => {
+    bar.outline.all(point => point == corner or plane.distance(point, corner) > 2.5)
+  })
+
+  if has_bare_corners { expect_tips(bar, [5, 5, length - 5.0, 5]) }
+}
+
+test "a hair that outweighs the tip of its corner is on the spine" {
+  bar = solid([0, 0, 100, 0, 100, 10, 99.5, 10, 99.5, 18, 99.4, 18, 99.4, 10, 0, 10])
+  expect_tips(bar, [5, 5, 99.45, 17.95])
+}
+
 test "a thin tail counts for more than a large corner" {
   kite = solid([-9, -9, 9, -9, 9, -0.1, 30, -0.1, 30, 0.1, 9, 0.1, 9, 9, -9, 9])
   expect spine_tips(kite) == "[(0, 0), (29.9, 0)]"

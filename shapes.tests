@@ -82,6 +82,23 @@ pub fn subdivided(polygon: Polygon, parts: Size) -> Polygon {
   Polygon { outline: rings[0], holes: rings[1..] }
 }
 
+// A bar 10 high, with a tail up to 60 long on some of its four edges.
+pub fn bar_with_tails(length: F64, max_width: F64, edit rng: Rng) -> Polygon {
+  var outline = List<Point>()
+  for model.Edge { start, end, .. } in model.edges(Polygon { outline: box(0, 0, length, 10) }) {
+    outline.push(start)
+    if rng.below(2) == 0 { continue }
+
+    along = (end - start) / (end - start).length()
+    across = along * max_width * (0.1 + 0.9 * rng.float())
+    out = -along.perpendicular() * (0.1 + 59.9 * rng.float())
+    foot = start.mix(end - across, 0.01 + 0.98 * rng.float())
+    outline.extend([foot, foot + out, foot + out + across, foot + across])
+  }
+
+  Polygon { outline }
+}
+
 // Grows a polygon on a small grid, by keeping each random change that leaves it valid.
 fn lattice(edit rng: Rng) -> Polygon {
   var polygon = Polygon { outline: box(1, 1, 9, 9) }

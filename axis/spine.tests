@@ -4,6 +4,7 @@
 import random
 import ../centerlines { Axis, Branch, Line, Point, Polygon, medial_axis }
 import ../model
+import ../rules
 import ../shapes { Family, Treatment, box, generated, ring, warped }
 import ./chains { Step }
 
@@ -139,6 +140,37 @@ test "however its ties go, the spine has at most two tips" (seed: u32) {
   polygon = generated(each(Family.all), each(Treatment.untouched, :turned), seed)
   survey = Survey.new(polygon, medial_axis(polygon, 100.0).spine())
   expect survey.ways_from.count(ways => ways.size == 1) <= 2
+}
+
+// Knows nothing of limbs or caps, and holds however the ties go.
+fn expect_one_line_by_area(polygon: Polygon) {
+  whole = medial_axis(polygon, 100.0)
+  expect whole.spine().lines().size == 1
+
+  perimeter = model.edges(polygon).sum(edge => (edge.end - edge.start).length())
+  noise = rules.rounding(polygon) * perimeter
+  survey = Survey.new(polygon, whole)
+  for ways in survey.ways_from {
+    taken = ways.filter(way => way.branch < whole.spine_size)
+    if taken.size < 2 { continue }
+
+    for passed_by in ways.filter(way => way.branch >= whole.spine_size) {
+      for way in taken {
+        expect survey.weight(passed_by) <= survey.weight(way) + noise
+      }
+    }
+  }
+}
+
+test "without holes, the spine never passes by a way with more area" (seed: u32) {
+  polygon = generated(each(Family.all), each(Treatment.all), seed)
+  expect_one_line_by_area(Polygon { ..polygon, holes: [] })
+}
+
+test "a tail of any width counts only for its area" (seed: u32) {
+  var rng = random.new(seed)
+  bar = shapes.bar_with_tails(5.0 + 20.0 * rng.float(), max_width: each(0.5, 4.0), edit rng)
+  expect_one_line_by_area(if each(false, true) { shapes.turned_by(bar, 0.3) } else { bar })
 }
 
 // A river from x = 0 to 300, with coves and T-shaped tributaries. Its islands may be in any of
