@@ -1,6 +1,10 @@
 # Notes
 
 ## Open questions
+- **Should a hair at the very tip of a corner be on the spine?** Taken as: yes, since that's where
+  area leads. The hair makes its corner the heavier one, outweighs the sliver of corner beyond it,
+  and is too long to be a cap. So with a hair 0.1 by 8 on its top at x = 99.4, a 100 by 10 bar's
+  spine ends at (99.45, 17.95). Stopping at (95, 5) would take a new rule for caps.
 - **When is the accuracy too coarse for a neck?** Taken as: the neck's half-width is less than the
   accuracy, so that a line which strayed that far could leave the shape. The neck is reported, and
   the graph still runs through it. A strip or a dead end that's that thin all along isn't reported.
@@ -8,9 +12,6 @@
   the two largest limbs, so that a river with an island keeps both of its ends. A limb is only what
   lies beyond the loops. So a tributary that joins beside or between islands takes the place of an
   end that's smaller than it, and the spine then stops at the last island.
-- **Should a thin tail beat a heavier blunt end?** Taken as: only where the limbs start, at the fork
-  that the area balances on. At every other fork, the heavier way wins. So a change too small to see
-  can add or drop a long tail, if it moves that fork. REVIEWS.md has two such shapes.
 - **May rings touch?** Some map formats let a hole touch the outline at a point. No loop can go
   around such a hole, so the polygon is refused, and the two edges are named.
 
@@ -26,6 +27,9 @@
 8. Each branch's line starts and ends at its nodes, and `lines()` has each branch once.
 9. Just the spine's branches have an infinite weight.
 10. A pruned axis still has the whole polygon's area and unresolved necks.
+11. In a shape without holes, wherever the spine runs through a fork, no way that it passes by
+    accounts for more area than a way that it takes, apart from rounding.
+12. The spine of a shape without holes is one line or one point. Every pruning keeps the whole spine.
 
 ## Other rules
 - A neck is a place from which the shape widens both ways. A tip or a dead end that's merely thin
@@ -33,11 +37,13 @@
   is wider than the stretches beside it, so a square frame has four, unless it's so thin that the
   difference is lost in rounding.
 - A limb takes the heaviest way at each fork. A tie in weight may go either way.
+- Without holes, the limbs start at the fork that the area balances on. They're the two heaviest
+  there, whether or not they're all cap. A tail that's left off is an ordinary side branch.
 - Where the loops lie off to one side, as in a cove, the second limb starts on the first, at the last
   fork where it outweighs the way back to the loops. The first limb's cap starts no earlier.
 - The spine ends at the last major fork in a limb's cap, which is the part that's no longer than
-  the shape is wide there. A limb that's all cap ranks below every longer one, and in a shape with
-  holes it's never part of the spine. A curve's length is taken as that of its chord.
+  the shape is wide there. In a shape with holes, a limb that's all cap is never part of the spine.
+  A curve's length is taken as that of its chord.
 - A fork in a cap is major if the limb passes by a branch there that's at least half as heavy as any
   other that it passes by in the cap.
 - A corner gets a branch however slight it is, even one that only rounding made. Such a branch

@@ -51,9 +51,10 @@ longer program, which draws a lake and a letter as SVG.
   where it meets the edge before. Left and right are for a y axis that points up.
 - **A side branch's weight** is the area that a straight cut across its start would take off the
   shape. Pruning never moves or renumbers the nodes and branches that it keeps.
-- **The spine** of a shape without holes is one line, along its two largest limbs. It runs into a
-  sharp tip, and stops short of a blunt end. For a square or a circle, it's just the center. If
-  there are holes, it also has every loop, and what joins them.
+- **The spine** of a shape without holes is one line, which takes the ways with the most area at
+  every fork. It runs into a sharp tip, and stops short of a blunt end. For a square or a circle,
+  it's just the center. With holes, it's every loop, what joins them, and the two largest limbs
+  beyond them.
 
 A coastline of 100,000 points takes about 3 seconds and 200 MB. Spirals, circles and grilles of that
 size take about twice as long, and a field of 25,000 holes up to six times. Three kinds of shape are
@@ -107,8 +108,12 @@ polygons, full of ties and near ties, are compared with a slow and plain model t
 
 The choice of spine and the list of necks are compared with models too, on generated polygons that
 have no ties. Where there are ties, they're tested on examples, and on generated polygons only for
-this: the spine has at most two tips, and turning a shape doesn't change its necks. Generated
-rivers test that the spine keeps two large ends, wherever the islands are.
+this:
+- The spine has at most two tips. Without holes, it's one line or one point, and at no fork that it
+  runs through does it pass by more area than it takes.
+- A bar with hairs has the same tips however it's turned or its edges are divided.
+- A river's spine keeps two large ends, wherever the islands are.
+- Turning a shape doesn't change its necks.
 
 test/large.stet runs large shapes, and checks their areas, their loop counts and a sample of their
 half-widths, and that none takes 12 times as long as a coastline.

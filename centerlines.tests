@@ -90,9 +90,44 @@ test "a hair that outweighs the tip of its corner is on the spine" {
   expect_tips(bar, [5, 5, 99.45, 17.95])
 }
 
-test "a thin tail counts for more than a large corner" {
-  kite = solid([-9, -9, 9, -9, 9, -0.1, 30, -0.1, 30, 0.1, 9, 0.1, 9, 9, -9, 9])
-  expect spine_tips(kite) == "[(0, 0), (29.9, 0)]"
+test "where the limbs start, an arm has to outweigh a blunt end" {
+  (top, tip_y) = each((30.0, 28.0), (22.0, 5.2))
+  bar = solid([0, 0, 100, 0, 100, 10, 95, 10, 95, top, 91, top, 91, 10, 0, 10])
+  expect_tips(bar, [5, 5, 93, tip_y])
+}
+
+fn expect_spine_only_at(polygon: Polygon, x: F64, y: F64, angle: F64 = 0.0) {
+  spine = medial_axis(shapes.turned_by(polygon, angle), 0.01).spine()
+  [only] = spine.lines() else panic("expected one line")
+  expect only.points.all(point => is_at(point.position.rotate(shapes.heading(-angle)), x, y))
+}
+
+fn kite() -> Polygon {
+  solid([-9, -9, 9, -9, 9, -0.1, 30, -0.1, 30, 0.1, 9, 0.1, 9, 9, -9, 9])
+}
+
+test "a large corner counts for more than a thin tail, which pruning can keep" {
+  expect_spine_only_at(kite(), 0, 0)
+
+  whole = medial_axis(kite(), 0.01)
+  expect tips_of(whole.pruned(4.0)).any(tip => is_at(tip, 29.9, 0))
+  expect whole.pruned(5.0).nodes.all(node => node.position.x <= 9.0)
+}
+
+test "beside a loop, a thin tail counts for more than a large corner" {
+  framed = Polygon { ..kite(), holes: [box(-3, -3, 3, 3)] }
+  expect_tips(framed, [29.9, 0])
+  expect medial_axis(framed, 0.01).spine().loop_count == 1
+}
+
+fn square_with_a_tail(bottom: F64, top: F64) -> Polygon {
+  solid([0, 0, 10, 0, 10, bottom, 90, bottom, 90, top, 10, top, 10, 10, 0, 10])
+}
+
+test "a square's tail is on the spine only if it outweighs the corners" {
+  angle = each(0.0, 0.3)
+  expect_tips(square_with_a_tail(4.9, 5.1), [5, 5, 89.9, 5], angle)
+  expect_spine_only_at(square_with_a_tail(4.95, 5.05), 5, 5, angle)
 }
 
 test "a regular polygon's spine is its center" {

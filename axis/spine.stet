@@ -23,11 +23,10 @@ internal fn Spine.new(network: Network, twigs: [Twig], rounding: F64) -> Spine {
     growth.twigs_at[twig.step.from].push(twig)
   }
 
-  // A limb that's all cap is only a bulge. Still, a stubby shape has nothing better to offer.
+  // Beside a loop, a limb that's all cap is only a bulge. With no loops, area alone decides.
   has_loops = twigs.size < network.strands.size
   var limbs = twigs.filter(twig => is_in_core[twig.step.from]).map(twig => growth.limb_from(twig))
   if has_loops { limbs.retain(limb => limb.cap_start > 0) }
-  limbs.sort_by(limb => limb.cap_start == 0)
   limbs.truncate(2)
   if has_loops and limbs.first() is some(largest) and growth.split(largest) is some(pair) {
     limbs = pair

@@ -88,10 +88,10 @@ fn Survey.spine(self) -> List<Size> {
   core = @core()
   starts = core.flat_map(node => @ways_from[node]).filter(way => not core.has(way.to))
   all = starts.sorted_by(way => -@weight(way)).map(way => @limb(way))
-  bulges = all.filter(limb => cap_start(limb) == 0 and @polygon.holes.is_empty())
   long = all.filter(limb => cap_start(limb) > 0)
   offshoots = long.flat_map(limb => @offshoots(limb)).filter(limb => cap_start(limb) > 0)
-  ranked = (long + offshoots).sorted_by(limb => -@weight(limb[0])) + bulges
+  candidates = if @polygon.holes.is_empty() { all } else { long + offshoots }
+  ranked = candidates.sorted_by(limb => -@weight(limb[0]))
   limbs = ranked.first_items(2)
   taken = limbs.flat_map(limb => limb.map(way => way.branch))
 
