@@ -5,15 +5,6 @@
   area leads. The hair makes its corner the heavier one, outweighs the sliver of corner beyond it,
   and is too long to be a cap. So with a hair 0.1 by 8 on its top at x = 99.4, a 100 by 10 bar's
   spine ends at (99.45, 17.95). Stopping at (95, 5) would take a new rule for caps.
-- **When is the accuracy too coarse for a neck?** Taken as: the neck's half-width is less than the
-  accuracy, so that a line which strayed that far could leave the shape. The neck is reported, and
-  the graph still runs through it. A strip or a dead end that's that thin all along isn't reported.
-- **What is the main spine of a shape with holes?** Taken as: every loop, what joins the loops, and
-  the two largest limbs, so that a river with an island keeps both of its ends. A limb is only what
-  lies beyond the loops. So a tributary that joins beside or between islands takes the place of an
-  end that's smaller than it, and the spine then stops at the last island.
-- **May rings touch?** Some map formats let a hole touch the outline at a point. No loop can go
-  around such a hole, so the polygon is refused, and the two edges are named.
 
 ## Rules that always hold
 1. The graph stays inside the polygon.
@@ -29,16 +20,21 @@
 10. A pruned axis still has the whole polygon's area and unresolved necks.
 11. In a shape without holes, wherever the spine runs through a fork, no way that it passes by
     accounts for more area than a way that it takes, apart from rounding.
-12. The spine of a shape without holes is one line or one point. Every pruning keeps the whole spine.
+12. The spine of a shape without holes is one line or one point. Every pruning keeps all of it.
 
 ## Other rules
-- A neck is a place from which the shape widens both ways. A tip or a dead end that's merely thin
-  isn't one. A corridor or a ring of even width is one neck, reported at one of its points. A bend
-  is wider than the stretches beside it, so a square frame has four, unless it's so thin that the
-  difference is lost in rounding.
+- A neck is unresolved when its half-width is less than the accuracy. It's reported, and the graph
+  still runs through it.
+- A neck is a place from which the shape widens both ways. A strip, a tip or a dead end that's
+  merely thin isn't one. A corridor or a ring of even width is one neck, reported at one of its
+  points. A bend is wider than the stretches beside it, so a many-sided ring has a neck for each
+  side, unless it's so thin that the difference is lost in rounding.
 - A limb takes the heaviest way at each fork. A tie in weight may go either way.
 - Without holes, the limbs start at the fork that the area balances on. They're the two heaviest
   there, whether or not they're all cap. A tail that's left off is an ordinary side branch.
+- With holes, the spine is every loop, what joins them, and the two largest limbs beyond them. So a
+  tributary that joins beside or between islands takes the place of an end that's smaller than it,
+  and the spine then stops at the last island.
 - Where the loops lie off to one side, as in a cove, the second limb starts on the first, at the last
   fork where it outweighs the way back to the loops. The first limb's cap starts no earlier.
 - The spine ends at the last major fork in a limb's cap, which is the part that's no longer than
@@ -48,5 +44,7 @@
   other that it passes by in the cap.
 - A corner gets a branch however slight it is, even one that only rounding made. Such a branch
   weighs next to nothing.
+- Rings that touch at a point are refused, and the two edges are named.
+- The three kinds of shape that README.md lists as slow may stay slow.
 - The largest coordinate has to be between 1e-100 and 1e100, so that areas fit in a float.
 - An accuracy below 1e-12 of the largest coordinate is refused, since floats can't meet it. So is NaN.

@@ -56,6 +56,14 @@ longer program, which draws a lake and a letter as SVG.
   it's just the center. With holes, it's every loop, what joins them, and the two largest limbs
   beyond them.
 
+## Limits
+- Without holes, a long thin tail is left off the spine when a corner or a blunt end outweighs it.
+  Pruning by area can keep it: call `pruned` with a `min_area` that's less than the tail's area.
+- A thin spike at the very tip of a corner can draw the spine into that corner and up the spike.
+- A large tributary that joins beside or between islands can take the place of a short end on the
+  spine.
+- A thin strip or dead end isn't reported as a neck, since a neck has to widen both ways.
+
 A coastline of 100,000 points takes about 3 seconds and 200 MB. Spirals, circles and grilles of that
 size take about twice as long, and a field of 25,000 holes up to six times. Three kinds of shape are
 known to slow down much more as they grow:
@@ -79,7 +87,7 @@ These hold for every `Axis` (axis/axis.stet, axis/chains.stet, axis/line.stet an
 - Stronger pruning keeps a subset of the same branches and nodes, unchanged. No pruning changes
   `area` or `unresolved_necks`.
 - `pruned` keeps exactly the branches whose weight is at least `min_area`, and `spine` those whose
-  weight is infinite. Pruning at 0 keeps everything.
+  weight is infinite. So every pruning keeps the whole spine, and pruning at 0 keeps everything.
 - `lines()` has each branch once, whole, with its own points, widths and sides, and draws nothing
   else. A branch that it takes backward has its left and right swapped. With no branches, it gives
   the one node.
