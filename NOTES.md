@@ -24,7 +24,7 @@
 
 ## Other rules
 - A neck is unresolved when its half-width is less than the accuracy. It's reported, and the graph
-  still runs through it.
+  still runs through it. Necks of exactly equal width may be listed in either order.
 - A neck is a place from which the shape widens both ways. A strip, a tip or a dead end that's
   merely thin isn't one. A corridor or a ring of even width is one neck, reported at one of its
   points. A bend is wider than the stretches beside it, so a many-sided ring has a neck for each
