@@ -1,10 +1,8 @@
 # Notes
 
 ## Open questions
-- **Should a hair at the very tip of a corner be on the spine?** Taken as: yes, since that's where
-  area leads. The hair makes its corner the heavier one, outweighs the sliver of corner beyond it,
-  and is too long to be a cap. So with a hair 0.1 by 8 on its top at x = 99.4, a 100 by 10 bar's
-  spine ends at (99.45, 17.95). Stopping at (95, 5) would take a new rule for caps.
+- **Does a route list a corridor's neck if it only goes partway along the corridor?** Taken as: only
+  if it reaches the point where that neck is reported. Its narrowest point shows the width anyway.
 
 ## Rules that always hold
 1. The graph stays inside the polygon.
@@ -21,6 +19,12 @@
 11. In a shape without holes, wherever the spine runs through a fork, no way that it passes by
     accounts for more area than a way that it takes, apart from rounding.
 12. The spine of a shape without holes is one line or one point. Every pruning keeps all of it.
+13. A route is one unbroken line from join to join. It lies on the axis that it was asked of, with
+    that axis's half-widths and sides, and never uses a stretch twice.
+14. A route is nowhere narrower than the least half-width that was asked for. It fails as too narrow
+    only when no way is wide enough, apart from rounding.
+15. No way that's wide enough is shorter than the shortest route, and none is wider at its narrowest
+    than the main channel, apart from rounding.
 
 ## Other rules
 - A neck is unresolved when its half-width is less than the accuracy. It's reported, and the graph
@@ -32,6 +36,8 @@
 - A limb takes the heaviest way at each fork. A tie in weight may go either way.
 - Without holes, the limbs start at the fork that the area balances on. They're the two heaviest
   there, whether or not they're all cap. A tail that's left off is an ordinary side branch.
+- A hair at the very tip of a corner may be on the spine, since that's where area leads. With a hair
+  0.1 by 8 on its top at x = 99.4, a 100 by 10 bar's spine ends at (99.45, 17.95).
 - With holes, the spine is every loop, what joins them, and the two largest limbs beyond them. So a
   tributary that joins beside or between islands takes the place of an end that's smaller than it,
   and the spine then stops at the last island.
@@ -48,3 +54,15 @@
 - The three kinds of shape that README.md lists as slow may stay slow.
 - The largest coordinate has to be between 1e-100 and 1e100, so that areas fit in a float.
 - An accuracy below 1e-12 of the largest coordinate is refused, since floats can't meet it. So is NaN.
+- A place joins the axis where its distance from the axis, less the half-width there, is least.
+  Positions and half-widths change evenly along a step, and a join may fall within one.
+- Joins that are only rounding apart are the same, so their route is one point.
+- Between any two points of the main channel, no other way is wider at its narrowest, apart from
+  rounding. It leaves the shortest route only for a way that's wider than the stretch that it avoids.
+- A least half-width never moves the joins or the main channel. It's compared exactly with the axis's
+  half-widths, so a way that rounding has left just under it is too narrow.
+- Any other tie between joins, ways or narrowest points may go either way.
+- A route's necks are just as the axis lists them. Their sides aren't turned to face along the route.
+- Where two steps of a route meet, its sides are those of the step ahead.
+- A place that isn't finite is refused before a bad least half-width is.
+- Finding a route takes less time than tracing the shape did.
