@@ -2,8 +2,9 @@
 
 import graph
 import ./axis/axis { Axis }
-import ./axis/line { Line }
+import ./axis/line { AxisPoint, Line }
 import ./model
+import ./shape/plane { Point }
 import ./shape/polygon { Polygon }
 
 // What rounding alone may add to an error.
@@ -88,4 +89,35 @@ fn steps_of(line: Line) -> List<model.Edge> {
   List.filled_by(points.size - 1, index => {
     model.Edge { ring: 0, index, start: points[index], end: points[index + 1] }
   })
+}
+
+// A place joins the axis where this is least.
+pub fn gap(place: Point, point: AxisPoint) -> F64 {
+  (point.position - place).length() - point.half_width
+}
+
+// The gap has only one dip along a step, so this closes in on that from both ends.
+pub fn least_gap(axis: Axis, place: Point) -> F64 {
+  var least = gap(place, axis.nodes[0])
+  for branch in axis.branches {
+    for at in 1..branch.line.points.size {
+      var a = branch.line.points[at - 1], b = branch.line.points[at]
+      for _ in 0..70 {
+        if gap(place, a) - 2.0 * (b.position - a.position).length() > least { break }
+        (near_a, near_b) = (mixed(a, b, 1.0 / 3.0), mixed(a, b, 2.0 / 3.0))
+        if gap(place, near_a) < gap(place, near_b) { b = near_b } else { a = near_a }
+      }
+
+      least = min(least, min(gap(place, a), gap(place, b)))
+    }
+  }
+
+  least
+}
+
+pub fn mixed(a: AxisPoint, b: AxisPoint, share: F64) -> AxisPoint {
+  AxisPoint {
+    position: a.position + (b.position - a.position) * share,
+    half_width: a.half_width + (b.half_width - a.half_width) * share,
+  }
 }

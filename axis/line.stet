@@ -12,6 +12,10 @@ pub data Sides { left: Side, right: Side }
 // `sides[i]` is for the step from `points[i]` to `points[i + 1]`.
 pub data Line { points: List<AxisPoint>, sides: List<Sides> } where points.size == sides.size + 1
 
+// A place on a line, which is a share of the way from one of its points to the next. The share is
+// less than 1, so that each place has only one name.
+internal data Spot { index: Size, share: F64 }
+
 // All that a line says about one of its straight pieces.
 internal spec data Stroke { start: AxisPoint, end: AxisPoint, left: Side, right: Side }
 
@@ -52,9 +56,22 @@ internal fn AxisPoint.is_exactly(self, other: AxisPoint) -> Bool {
     and @half_width.bits() == other.half_width.bits()
 }
 
+// The position and the half-width both change evenly.
+internal fn AxisPoint.toward(self, other: AxisPoint, share: F64) -> AxisPoint {
+  half_width = @half_width + (other.half_width - @half_width) * share
+  AxisPoint { position: @position.mix(other.position, share), half_width }
+}
+
+internal fn Spot.at(index: Size) -> Spot { Spot { index, share: 0.0 } }
+
 internal fn Line.start(self) -> AxisPoint { @points[0] }
 
 internal fn Line.end(self) -> AxisPoint { @points[@sides.size] }
+
+internal fn Line.point_at(self, spot: Spot) -> AxisPoint {
+  Spot { index, share } = spot
+  if share > 0.0 { @points[index].toward(@points[index + 1], share) } else { @points[index] }
+}
 
 pub fn Line.reversed(self) -> Line {
   claim identical(result.strokes(), @strokes_backward())

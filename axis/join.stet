@@ -1,0 +1,65 @@
+// Finds where a place joins the axis.
+
+import ../shape/plane { Point, distance }
+import ../shape/polygon { max_scale }
+import ./axis { Branch }
+import ./line { AxisPoint, Line, Spot }
+
+internal data Join { branch: Size, spot: Spot }
+
+// From this far, any shape is just a speck, and yet the square of the distance fits in a float.
+const horizon = 1e30 * max_scale
+
+// Returns where the distance from a finite place, less the half-width, is least.
+internal fn Join.of(place: Point, branches: [Branch], rounding: F64) -> Join {
+  require not branches.is_empty()
+
+  reach = place.max_abs_component()
+  viewpoint = if reach > horizon { place * (horizon / reach) } else { place }
+  landmark = branches[0].line.start().position
+
+  var best = Join { branch: 0, spot: Spot.at(0) }, least = F64.infinity()
+  for branch, Branch { line, .. } in branches {
+    for step in 0..line.sides.size {
+      spot = best_on_step(line, step, viewpoint, rounding)
+      AxisPoint { position, half_width } = line.point_at(spot)
+      gap = farther_by(position, landmark, viewpoint) - half_width
+      if gap < least {
+        least = gap
+        best = Join { branch, spot }
+      }
+    }
+  }
+
+  best
+}
+
+// A spot that's within `rounding` of either end is taken as that end. Otherwise a route could start
+// with a sliver of a branch that it doesn't follow, or just miss a neck.
+fn best_on_step(line: Line, step: Size, place: Point, rounding: F64) -> Spot {
+  (start, end) = (line.points[step], line.points[step + 1])
+  (length, rise) = (distance(start.position, end.position), end.half_width - start.half_width)
+
+  // If it widens as fast as it goes, or goes nowhere, then its wider disc holds all of the others.
+  if length <= rise.abs() + rounding {
+    return Spot.at(if rise > 0.0 { step + 1 } else { step })
+  }
+
+  // The best spot is past the nearest one, where the distance grows as fast as the half-width.
+  (heading, offset) = ((end.position - start.position) / length, place - start.position)
+  lean = rise / ((length - rise) * (length + rise)).sqrt()
+  along = heading.dot(offset) + heading.cross(offset).abs() * lean
+  if rounding < along < length - rounding { return Spot { index: step, share: along / length } }
+  Spot.at(if along > length / 2.0 { step + 1 } else { step })
+}
+
+// How much farther one point is from a place than another is. Just subtracting the two distances
+// would lose the whole shape in the rounding of a distant place.
+fn farther_by(point: Point, other: Point, place: Point) -> F64 {
+  both = distance(point, place) + distance(other, place)
+  if both == 0.0 {
+    0.0
+  } else {
+    (point - other).dot((point - place) + (other - place)) / both
+  }
+}
