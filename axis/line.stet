@@ -1,6 +1,6 @@
 // A polyline down the middle of a shape.
 
-import ../shape/plane { Disc, Point }
+import ../shape/plane { Disc, Point, distance }
 import ../shape/polygon { Side }
 import ./chains { Step }
 
@@ -71,6 +71,25 @@ internal fn Line.end(self) -> AxisPoint { @points[@sides.size] }
 internal fn Line.point_at(self, spot: Spot) -> AxisPoint {
   Spot { index, share } = spot
   if share > 0.0 { @points[index].toward(@points[index + 1], share) } else { @points[index] }
+}
+
+// Returns how far along the line each of its points is.
+internal fn Line.distances(self) -> List<F64> {
+  var distances: List<F64> = [0.0]
+  for at in 1..@points.size {
+    distances.push(distances[at - 1] + distance(@points[at - 1].position, @points[at].position))
+  }
+
+  distances
+}
+
+internal fn Line.narrowest(self) -> AxisPoint {
+  var narrowest = @start()
+  for point in @points {
+    if point.half_width < narrowest.half_width { narrowest = point }
+  }
+
+  narrowest
 }
 
 pub fn Line.reversed(self) -> Line {

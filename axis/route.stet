@@ -1,0 +1,63 @@
+// A line from one place to another, and what can be measured along it.
+
+import ../shape/plane { Point }
+import ./line { AxisPoint, Line, Sides }
+import ./necks { Neck }
+
+pub type Route {
+  // Its left and right are as seen in the direction of travel.
+  pub readonly line: Line,
+  pub readonly length: F64,
+  pub readonly narrowest: AxisPoint,
+  // Those of the axis's unresolved necks that lie on the line, in the order that it meets them.
+  pub readonly unresolved_necks: List<Neck>,
+  // How far along the line each of its points is.
+  distances: List<F64>,
+}
+
+Route is Equal
+
+// A route of one point has no sides.
+pub data RoutePoint { position: Point, half_width: F64, sides: Sides? }
+
+internal fn Route.new(take line: Line, necks: [Neck]) -> Route {
+  distances = line.distances()
+  Route {
+    length: distances[line.sides.size],
+    narrowest: line.narrowest(),
+    unresolved_necks: necks_along(line, necks),
+    distances,
+    line,
+  }
+}
+
+// Returns what's at a distance along the route, or none if that isn't from 0 to its length. Where
+// two steps meet, the sides are those of the one ahead.
+pub fn Route.at(self, distance: F64) -> RoutePoint? {
+  if not 0.0 <= distance <= @length { return none }
+
+  // This passes over any steps that have no length, whose sides may face any way.
+  next = @distances.partition_point(passed => passed <= distance and passed < @length)
+  step = max(next - 1, 0)
+  AxisPoint { position, half_width } = if distance == @length {
+    @line.end()
+  } else {
+    share = (distance - @distances[step]) / (@distances[next] - @distances[step])
+    @line.points[step].toward(@line.points[next], share)
+  }
+
+  RoutePoint { position, half_width, sides: @line.sides.get(step) }
+}
+
+// Each neck is at one of the points of a branch's line, so it can be looked up exactly.
+fn necks_along(line: Line, necks: [Neck]) -> List<Neck> {
+  var waiting = necks.group_by(neck => key_of(neck.position)), met = List<Neck>()
+  for point in line.points {
+    if waiting.swap_remove(key_of(point.position)) is some(here) { met.extend(here) }
+  }
+
+  met
+}
+
+// Adding 0 turns -0 into 0.
+fn key_of(point: Point) -> (u64, u64) { ((point.x + 0.0).bits(), (point.y + 0.0).bits()) }
