@@ -1,5 +1,5 @@
 // Finds a polygon's medial axis as a branching graph with a width at every point, and prunes it to
-// the main spine.
+// the main spine. Any axis can also give a route from one place to another.
 
 pub module
 
@@ -7,6 +7,7 @@ import ./axis/assemble { assemble }
 import ./axis/axis
 import ./axis/line as lines
 import ./axis/necks
+import ./axis/route
 import ./shape/border { Border }
 import ./shape/plane
 import ./shape/polygon as polygons
@@ -25,6 +26,9 @@ pub type Line = lines.Line
 pub type AxisPoint = lines.AxisPoint
 pub type Sides = lines.Sides
 pub type Neck = necks.Neck
+pub type Route = route.Route
+pub type RoutePoint = route.RoutePoint
+pub type RouteProblem = route.RouteProblem
 
 // Traces the places inside a polygon that are equally near two parts of its border. The accuracy is
 // a distance: how far the polylines and their half-widths may be from the true curves.

@@ -14,7 +14,8 @@ pub fn assemble(border: Border, skeleton: Skeleton, accuracy: F64) -> Axis {
   Skeleton { discs, arcs } = skeleton
   network = Network.new(border, skeleton)
   twigs = network.twigs()
-  spine = Spine.new(network, twigs, border.rounding())
+  rounding = border.rounding()
+  spine = Spine.new(network, twigs, rounding)
 
   (tree, loop_ends) = walk_spine(network, spine)
   var ranked = (tree + loop_ends).map(step => (step, F64.infinity()))
@@ -32,8 +33,9 @@ pub fn assemble(border: Border, skeleton: Skeleton, accuracy: F64) -> Axis {
   }
 
   nodes = node_of_disc.keys().map(disc => AxisPoint.of(discs[disc]))
-  necks = necks_of(nodes, branches, border.rounding()).filter(neck => neck.half_width < accuracy)
-  Axis.new(nodes, branches, tree.size + loop_ends.size, loop_ends.size, network.area(), necks)
+  necks = necks_of(nodes, branches, rounding).filter(neck => neck.half_width < accuracy)
+  spine_size = tree.size + loop_ends.size
+  Axis.new(nodes, branches, spine_size, loop_ends.size, network.area(), necks, rounding)
 }
 
 // Walks every strand of the spine once. Returns the steps that reached a new node, and those that

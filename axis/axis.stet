@@ -5,9 +5,12 @@
 
 part proofs/axis
 
+import ../shape/plane { Point }
 import ./chains { Chain, Link, Step, chains_of, times_taken }
+import ./chart { Chart }
 import ./line { AxisPoint, Line, Stroke, joined }
 import ./necks { Neck }
+import ./route { Route, RouteProblem }
 
 // A stretch of the axis from one fork or tip to the next.
 pub data Branch {
@@ -30,6 +33,8 @@ pub type Axis {
   pub readonly area: F64,
   // The whole polygon's necks whose half-width is less than the accuracy, narrowest first.
   pub readonly unresolved_necks: List<Neck>,
+  // How far rounding may have moved a point or changed a half-width.
+  rounding: F64,
 }
   claim @loop_count <= @spine_size <= @branches.size
   claim @nodes.size + @loop_count == @branches.size + 1
@@ -72,6 +77,7 @@ internal fn Axis.new(
   loop_count: Size,
   area: F64,
   take unresolved_necks: List<Neck>,
+  rounding: F64,
 ) -> Axis {
   require loop_count <= spine_size <= branches.size
   require nodes.size + loop_count == branches.size + 1
@@ -82,7 +88,7 @@ internal fn Axis.new(
     branches[at - 1].weight >= branches[at].weight
   }
 
-  Axis { nodes, branches, spine_size, loop_count, area, unresolved_necks }
+  Axis { nodes, branches, spine_size, loop_count, area, unresolved_necks, rounding }
 }
 
 // Returns the axis without the side branches that account for less than this much area.
@@ -138,6 +144,22 @@ pub fn Axis.lines(self) -> List<Line> {
   lines
 }
 
+// Returns the shortest route along this axis between any two places. Each joins the axis where its
+// distance from the axis, less the half-width there, is least. The route runs from join to join.
+pub fn Axis.route(self, from: Point, to: Point) -> Route fails RouteProblem {
+  for place in [from, to] {
+    if not place.is_finite() { fail :place_not_finite(place) }
+  }
+
+  line = if @branches.is_empty() {
+    Line.only(@nodes[0])
+  } else {
+    Chart.new(self, from, to, @rounding).shortest()
+  }
+
+  Route.new(line, @unresolved_necks)
+}
+
 // Says which branches make up each line.
 fn Axis.chains(self) -> List<Chain> {
   claim every at in 0..@branches.size { times_taken(result, at) == 1 }
@@ -184,6 +206,7 @@ pub spec fn Axis.is_start_of(self, whole: Axis) -> Bool {
     and @loop_count == whole.loop_count
     and identical(@area, whole.area)
     and identical(@unresolved_necks, whole.unresolved_necks)
+    and identical(@rounding, whole.rounding)
     and @branches.size <= whole.branches.size
     and @nodes.size <= whole.nodes.size
     and identical(@branches, whole.branches[..@branches.size])

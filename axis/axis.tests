@@ -1,4 +1,3 @@
-import ../shape/plane { Point }
 import ../shape/polygon { Place }
 import ./line { Sides }
 
@@ -23,6 +22,7 @@ fn sample() -> Axis {
     loop_count: 1,
     area: 20.0,
     unresolved_necks: [Neck { position: node(2).position, half_width: 1.0, sides }],
+    rounding: 0.0,
   )
 }
 
@@ -55,7 +55,7 @@ fn Axis.routes(self) -> Text {
 test "lines run on through the nodes that are no longer forks" {
   expect sample().routes() == "[[0, 1, 2, 4], [0, 0], [0, 3]]"
   expect sample().pruned(3.0).routes() == "[[0, 1, 2], [0, 0]]"
-  expect Axis.new([node(7)], [], 0, 0, 1.0, []).routes() == "[[7]]"
+  expect Axis.new([node(7)], [], 0, 0, 1.0, [], 0.0).routes() == "[[7]]"
 }
 
 test "a reversed line swaps its sides" {

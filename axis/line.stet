@@ -64,6 +64,8 @@ internal fn AxisPoint.toward(self, other: AxisPoint, share: F64) -> AxisPoint {
 
 internal fn Spot.at(index: Size) -> Spot { Spot { index, share: 0.0 } }
 
+internal fn Line.only(point: AxisPoint) -> Line { Line { points: [point], sides: [] } }
+
 internal fn Line.start(self) -> AxisPoint { @points[0] }
 
 internal fn Line.end(self) -> AxisPoint { @points[@sides.size] }
@@ -72,6 +74,17 @@ internal fn Line.point_at(self, spot: Spot) -> AxisPoint {
   Spot { index, share } = spot
   if share > 0.0 { @points[index].toward(@points[index + 1], share) } else { @points[index] }
 }
+
+// Returns the part of the line from one spot to another that's no earlier.
+internal fn Line.between(self, start: Spot, end: Spot) -> Line {
+  last = if end.share > 0.0 { end.index + 1 } else { end.index }
+  var points = copy @points[start.index..last + 1]
+  points[0] = @point_at(start)
+  points[last - start.index] = @point_at(end)
+  Line { points, sides: @sides[start.index..last] }
+}
+
+internal fn Line.length(self) -> F64 { @distances()[@sides.size] }
 
 // Returns how far along the line each of its points is.
 internal fn Line.distances(self) -> List<F64> {

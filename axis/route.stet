@@ -20,6 +20,16 @@ Route is Equal
 // A route of one point has no sides.
 pub data RoutePoint { position: Point, half_width: F64, sides: Sides? }
 
+pub type RouteProblem = place_not_finite(Point)
+
+RouteProblem is Shown {
+  fn text(self) -> Text {
+    match self {
+      :place_not_finite(place) => "the place ({place.x}, {place.y}) isn't finite"
+    }
+  }
+}
+
 internal fn Route.new(take line: Line, necks: [Neck]) -> Route {
   distances = line.distances()
   Route {

@@ -1,0 +1,59 @@
+// The ways between two places: an axis's branches, cut where those places join them.
+
+import ../shape/plane { Point }
+import ./axis { Axis, Branch }
+import ./chains { Link, Step, exits_of }
+import ./join { Join }
+import ./line { Line, Spot, joined }
+import ./search { best_way }
+
+// A branch, or the part of one that's to one side of a join. It may be a single point.
+type Stretch { branch: Size, start: Spot, end: Spot }
+
+// Its nodes are the axis's, and then the two joins. Its links are the stretches.
+internal type Chart {
+  branches: [Branch],
+  stretches: List<Stretch>,
+  lengths: List<F64>,
+  exits: List<List<Step>>,
+  start: Size,
+  goal: Size,
+  rounding: F64,
+}
+
+internal fn Chart.new(axis: Axis, from: Point, to: Point, rounding: F64) -> Chart {
+  (start, goal) = (axis.nodes.size, axis.nodes.size + 1)
+  joins = [(from, start), (to, goal)]
+    .map(((place, node)) => (Join.of(place, axis.branches, rounding), node))
+    .sorted_by(((join, _)) => (join.spot.index, join.spot.share))
+
+  var stretches = List<Stretch>(), links = List<Link>()
+  for at, branch in axis.branches {
+    var spot = Spot.at(0), node = branch.from
+    for (join, next) in joins {
+      if join.branch != at { continue }
+      stretches.push(Stretch { branch: at, start: spot, end: join.spot })
+      links.push(Link { from: node, to: next })
+      (spot, node) = (join.spot, next)
+    }
+
+    stretches.push(Stretch { branch: at, start: spot, end: Spot.at(branch.line.sides.size) })
+    links.push(Link { from: node, to: branch.to })
+  }
+
+  lengths = stretches.map(stretch => stretch.line(axis.branches).length())
+  exits = exits_of(goal + 1, links)
+  Chart { branches: axis.branches, stretches, lengths, exits, start, goal, rounding }
+}
+
+internal fn Chart.shortest(self) -> Line {
+  @line_along(best_way(@exits, @lengths, @start, @goal) else panic("an axis is in one piece"))
+}
+
+// Joins that are only rounding apart are the same.
+fn Chart.line_along(self, way: [Step]) -> Line {
+  line = joined(way.map(step => @stretches[step.link].line(@branches).facing(step)))
+  if line.length() > @rounding { line } else { Line.only(line.start()) }
+}
+
+fn Stretch.line(self, branches: [Branch]) -> Line { branches[@branch].line.between(@start, @end) }

@@ -1,0 +1,105 @@
+// Routes through shapes whose answers are known.
+
+import ./centerlines { Axis, Place, Point, Polygon, Route, Sides, medial_axis }
+import ./shapes { box, heading, ring, solid, turned_by }
+
+fn at(x: F64, y: F64) -> Point { Point { x, y } }
+
+fn is_at(point: Point, x: F64, y: F64) -> Bool { (point - at(x, y)).length() <= 0.01 }
+
+fn axis_of(polygon: Polygon) -> Axis { medial_axis(polygon, 0.001) }
+
+fn positions(route: Route) -> List<Point> { route.line.points.map(point => point.position) }
+
+fn expect_ends(route: Route, from: Point, to: Point, length: F64) {
+  points = positions(route)
+  expect is_at(points[0], from.x, from.y) and is_at(points[points.size - 1], to.x, to.y)
+  expect route.length.is_near(length, 0.01)
+}
+
+fn bar() -> Polygon { Polygon { outline: box(0, 0, 100, 10) } }
+
+fn edges(left: Size, right: Size) -> Sides {
+  Sides {
+    left: :edge(Place { ring: 0, index: left }),
+    right: :edge(Place { ring: 0, index: right }),
+  }
+}
+
+test "a route runs from join to join, with its sides as seen on the way" {
+  route = axis_of(bar()).route(at(20, 1), at(70, 9))
+  expect_ends(route, at(20, 5), at(70, 5), length: 50)
+  expect route.line.sides == [edges(left: 2, right: 0)]
+  expect axis_of(bar()).route(at(70, 9), at(20, 1)).line == route.line.reversed()
+
+  mark = route.at(10.0) else panic("expected a point")
+  expect is_at(mark.position, 30, 5) and mark.half_width == 5.0 and mark.sides == edges(2, 0)
+  expect route.at(51.0) is none and route.at(-1.0) is none
+}
+
+test "a route isn't drawn out to its places, however the shape is turned" {
+  angle = F64(each(0..12))
+  (from, to) = (at(0, 5).rotate(heading(angle)), at(130, 5).rotate(heading(angle)))
+  route = axis_of(turned_by(bar(), angle)).route(from, to)
+  expect_ends(route, at(5, 5).rotate(heading(angle)), at(95, 5).rotate(heading(angle)), length: 90)
+  expect route.line.sides == [edges(left: 2, right: 0)]
+}
+
+test "places with the same join have a route of one point, however the shape is turned" {
+  angle = F64(each(0..12))
+  (from, to) = (at(50, 1).rotate(heading(angle)), at(50, 9).rotate(heading(angle)))
+  route = axis_of(turned_by(bar(), angle)).route(from, to)
+  [only] = positions(route) else panic("expected one point")
+  expect is_at(only.rotate(heading(-angle)), 50, 5) and route.length == 0.0
+}
+
+test "a route uses only what its axis still has" {
+  whole = axis_of(bar())
+  expect_ends(whole.route(at(0, 0), at(50, 5)), at(0, 0), at(50, 5), length: 52.07)
+  expect_ends(whole.spine().route(at(0, 0), at(50, 5)), at(5, 5), at(50, 5), length: 45)
+
+  center = axis_of(Polygon { outline: box(0, 0, 10, 10) }).spine()
+  expect positions(center.route(at(0, 0), each(at(0, 0), at(9, 2), at(-50, 70)))) == [at(5, 5)]
+}
+
+test "a route from a lake's shore to the creek behind it goes the long way" {
+  lake = solid([0, 0, 100, 0, 100, 44, 10, 44, 10, 42, 98, 42, 98, 40, 0, 40])
+  route = axis_of(lake).route(at(50, 39), at(50, 43))
+  expect_ends(route, at(50, 20), at(50, 43), length: 109.45)
+  expect route.narrowest.half_width.is_near(1.0, 0.01)
+}
+
+fn frame() -> Polygon {
+  Polygon { outline: box(0, 0, 30, 30), holes: [box(2, 2, 28, 28)] }
+}
+
+test "a route takes the short way round an even frame, however it's turned" {
+  angle = each(0.0, 0.3, 1.0, 2.0, 3.0, 4.0, 5.0)
+  (from, to) = (at(10, 1).rotate(heading(angle)), at(20, 1).rotate(heading(angle)))
+  axis = axis_of(turned_by(frame(), angle))
+  expect_ends(each(axis, axis.spine()).route(from, to), from, to, length: 10)
+}
+
+fn notched_strip() -> Axis {
+  outline = ring([0, 0, 60, 0, 60, 8, 42, 8, 40, 0.6, 38, 8, 22, 8, 20, 1, 18, 8, 0, 8])
+  medial_axis(Polygon { outline }, 0.6)
+}
+
+test "a route lists the necks that it passes, in order" {
+  (from, to, expected) = each(
+    (at(4, 4), at(56, 4), ring([20, 0.5, 40, 0.3])),
+    (at(56, 4), at(4, 4), ring([40, 0.3, 20, 0.5])),
+    (at(4, 4), at(30, 4), ring([20, 0.5])),
+    (at(4, 4), at(20, 0.5), ring([20, 0.5])),
+  )
+  necks = notched_strip().route(from, to).unresolved_necks
+  expect necks.size == expected.size
+  for index, Point { x, y } in expected { expect is_at(necks[index].position, x, y) }
+  expect is_at(notched_strip().route(at(4, 4), at(56, 4)).narrowest.position, 40, 0.3)
+}
+
+test "a place that isn't finite is refused" {
+  axis = axis_of(bar())
+  expect axis.route(at(F64.nan(), 5), at(50, 5)) fails :place_not_finite(_)
+  expect axis.route(at(50, 5), at(F64.infinity(), 5)) fails :place_not_finite(_)
+}
