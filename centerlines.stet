@@ -27,6 +27,7 @@ pub type AxisPoint = lines.AxisPoint
 pub type Sides = lines.Sides
 pub type Neck = necks.Neck
 pub type Route = route.Route
+pub type RouteKind = route.RouteKind
 pub type RoutePoint = route.RoutePoint
 pub type RouteProblem = route.RouteProblem
 

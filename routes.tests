@@ -1,6 +1,8 @@
 // Routes through shapes whose answers are known.
 
-import ./centerlines { Axis, Place, Point, Polygon, Route, Sides, medial_axis }
+import ./centerlines { Axis, Place, Point, Polygon, Route, RouteKind, Sides, medial_axis }
+import ./model
+import ./rules
 import ./shapes { box, heading, ring, solid, turned_by }
 
 fn at(x: F64, y: F64) -> Point { Point { x, y } }
@@ -27,10 +29,11 @@ fn edges(left: Size, right: Size) -> Sides {
 }
 
 test "a route runs from join to join, with its sides as seen on the way" {
-  route = axis_of(bar()).route(at(20, 1), at(70, 9))
+  kind = each(RouteKind.all)
+  route = axis_of(bar()).route(at(20, 1), at(70, 9), kind)
   expect_ends(route, at(20, 5), at(70, 5), length: 50)
   expect route.line.sides == [edges(left: 2, right: 0)]
-  expect axis_of(bar()).route(at(70, 9), at(20, 1)).line == route.line.reversed()
+  expect axis_of(bar()).route(at(70, 9), at(20, 1), kind).line == route.line.reversed()
 
   mark = route.at(10.0) else panic("expected a point")
   expect is_at(mark.position, 30, 5) and mark.half_width == 5.0 and mark.sides == edges(2, 0)
@@ -38,33 +41,38 @@ test "a route runs from join to join, with its sides as seen on the way" {
 }
 
 test "a route isn't drawn out to its places, however the shape is turned" {
+  kind = each(RouteKind.all)
   angle = F64(each(0..12))
   (from, to) = (at(0, 5).rotate(heading(angle)), at(130, 5).rotate(heading(angle)))
-  route = axis_of(turned_by(bar(), angle)).route(from, to)
+  route = axis_of(turned_by(bar(), angle)).route(from, to, kind)
   expect_ends(route, at(5, 5).rotate(heading(angle)), at(95, 5).rotate(heading(angle)), length: 90)
   expect route.line.sides == [edges(left: 2, right: 0)]
 }
 
 test "places with the same join have a route of one point, however the shape is turned" {
+  kind = each(RouteKind.all)
   angle = F64(each(0..12))
   (from, to) = (at(50, 1).rotate(heading(angle)), at(50, 9).rotate(heading(angle)))
-  route = axis_of(turned_by(bar(), angle)).route(from, to)
+  route = axis_of(turned_by(bar(), angle)).route(from, to, kind)
   [only] = positions(route) else panic("expected one point")
   expect is_at(only.rotate(heading(-angle)), 50, 5) and route.length == 0.0
 }
 
 test "a route uses only what its axis still has" {
+  kind = each(RouteKind.all)
   whole = axis_of(bar())
-  expect_ends(whole.route(at(0, 0), at(50, 5)), at(0, 0), at(50, 5), length: 52.07)
-  expect_ends(whole.spine().route(at(0, 0), at(50, 5)), at(5, 5), at(50, 5), length: 45)
+  expect_ends(whole.route(at(0, 0), at(50, 5), kind), at(0, 0), at(50, 5), length: 52.07)
+  expect_ends(whole.spine().route(at(0, 0), at(50, 5), kind), at(5, 5), at(50, 5), length: 45)
 
   center = axis_of(Polygon { outline: box(0, 0, 10, 10) }).spine()
-  expect positions(center.route(at(0, 0), each(at(0, 0), at(9, 2), at(-50, 70)))) == [at(5, 5)]
+  expect positions(center.route(at(0, 0), each(at(0, 0), at(9, 2), at(-50, 70)), kind))
+    == [at(5, 5)]
 }
 
 test "a route from a lake's shore to the creek behind it goes the long way" {
+  kind = each(RouteKind.all)
   lake = solid([0, 0, 100, 0, 100, 44, 10, 44, 10, 42, 98, 42, 98, 40, 0, 40])
-  route = axis_of(lake).route(at(50, 39), at(50, 43))
+  route = axis_of(lake).route(at(50, 39), at(50, 43), kind)
   expect_ends(route, at(50, 20), at(50, 43), length: 109.45)
   expect route.narrowest.half_width.is_near(1.0, 0.01)
 }
@@ -74,10 +82,70 @@ fn frame() -> Polygon {
 }
 
 test "a route takes the short way round an even frame, however it's turned" {
+  kind = each(RouteKind.all)
   angle = each(0.0, 0.3, 1.0, 2.0, 3.0, 4.0, 5.0)
   (from, to) = (at(10, 1).rotate(heading(angle)), at(20, 1).rotate(heading(angle)))
   axis = axis_of(turned_by(frame(), angle))
-  expect_ends(each(axis, axis.spine()).route(from, to), from, to, length: 10)
+  expect_ends(each(axis, axis.spine()).route(from, to, kind), from, to, length: 10)
+}
+
+fn notched_frame() -> Axis {
+  hole = ring([2, 2, 14, 2, 15, 1, 16, 2, 28, 2, 28, 28, 2, 28])
+  axis_of(Polygon { ..frame(), holes: [hole] })
+}
+
+test "a notch sends the main channel the other way round a frame" {
+  shortest = notched_frame().route(at(10, 1), at(20, 1), :shortest)
+  expect shortest.length.is_near(10.19, 0.01) and is_at(shortest.narrowest.position, 15, 0.5)
+  expect_ends(
+    notched_frame().route(at(10, 1), at(20, 1), :main_channel),
+    at(10, 1),
+    at(20, 1),
+    100.81,
+  )
+}
+
+// A lake whose island has a chute to its south. These points go into the lake's east shore.
+fn lake_with_a_chute(east: [F64] = []) -> Axis {
+  outline = ring([0, 0, 100, 0]) + ring(east) + ring([100, 60, 0, 60])
+  axis_of(Polygon { outline, holes: [box(20, 4, 80, 40)] })
+}
+
+fn lake_with_a_gorge() -> Axis { lake_with_a_chute([100, 14, 140, 14, 140, 16, 100, 16]) }
+
+fn passes(route: Route, place: Point) -> Bool {
+  model.clearance(rules.steps_of(route.line), place) <= 0.01
+}
+
+fn expect_way(route: Route, through: Point, length: F64, half_width: F64) {
+  expect passes(route, through) and route.length.is_near(length, 0.01)
+  expect route.narrowest.half_width.is_near(half_width, 0.01)
+}
+
+test "the shortest route takes the chute, and the main channel the island's wider side" {
+  (axis, from, to) = (lake_with_a_chute(), at(10, 15), at(90, 15))
+  expect_way(axis.route(from, to, :shortest), at(50, 2), length: 96.15, half_width: 2)
+  expect_way(axis.route(from, to, :main_channel), at(50, 50), length: 144.06, half_width: 10)
+}
+
+test "a gorge further on doesn't send the main channel down the chute" {
+  (axis, from, to) = (lake_with_a_gorge(), at(10, 15), at(130, 15))
+  expect_way(axis.route(from, to, :shortest), at(50, 2), length: 136.13, half_width: 1)
+  expect_way(axis.route(from, to, :main_channel), at(50, 50), length: 184.04, half_width: 1)
+}
+
+test "among even canals, the main channel goes just round the block that's pinched" {
+  var blocks = List.filled_by(25, i => {
+    (x, y) = (F64(2 + 10 * (i % 5)), F64(2 + 10 * (i / 5)))
+    box(x, y, x + 8.0, y + 8.0)
+  })
+
+  blocks[12].insert(1, at(26, 21))
+  angle = each(0.0, 0.3)
+  axis = axis_of(turned_by(Polygon { outline: box(0, 0, 52, 52), holes: blocks }, angle))
+  (from, to) = (at(5, 21).rotate(heading(angle)), at(47, 21).rotate(heading(angle)))
+  channel = axis.route(from, to, :main_channel)
+  expect channel.narrowest.half_width.is_near(1.0, 1e-9) and 52.0 < channel.length < 63.0
 }
 
 fn notched_strip() -> Axis {
@@ -86,20 +154,22 @@ fn notched_strip() -> Axis {
 }
 
 test "a route lists the necks that it passes, in order" {
+  kind = each(RouteKind.all)
   (from, to, expected) = each(
     (at(4, 4), at(56, 4), ring([20, 0.5, 40, 0.3])),
     (at(56, 4), at(4, 4), ring([40, 0.3, 20, 0.5])),
     (at(4, 4), at(30, 4), ring([20, 0.5])),
     (at(4, 4), at(20, 0.5), ring([20, 0.5])),
   )
-  necks = notched_strip().route(from, to).unresolved_necks
+  necks = notched_strip().route(from, to, kind).unresolved_necks
   expect necks.size == expected.size
   for index, Point { x, y } in expected { expect is_at(necks[index].position, x, y) }
-  expect is_at(notched_strip().route(at(4, 4), at(56, 4)).narrowest.position, 40, 0.3)
+  expect is_at(notched_strip().route(at(4, 4), at(56, 4), kind).narrowest.position, 40, 0.3)
 }
 
 test "a place that isn't finite is refused" {
+  kind = each(RouteKind.all)
   axis = axis_of(bar())
-  expect axis.route(at(F64.nan(), 5), at(50, 5)) fails :place_not_finite(_)
-  expect axis.route(at(50, 5), at(F64.infinity(), 5)) fails :place_not_finite(_)
+  expect axis.route(at(F64.nan(), 5), at(50, 5), kind) fails :place_not_finite(_)
+  expect axis.route(at(50, 5), at(F64.infinity(), 5), kind) fails :place_not_finite(_)
 }

@@ -84,7 +84,7 @@ pub fn expect_nothing_missing(polygon: Polygon, axis: Axis, accuracy: F64) {
   }
 }
 
-fn steps_of(line: Line) -> List<model.Edge> {
+pub fn steps_of(line: Line) -> List<model.Edge> {
   points = line.points.map(point => point.position)
   List.filled_by(points.size - 1, index => {
     model.Edge { ring: 0, index, start: points[index], end: points[index + 1] }

@@ -10,7 +10,7 @@ import ./chains { Chain, Link, Step, chains_of, times_taken }
 import ./chart { Chart }
 import ./line { AxisPoint, Line, Stroke, joined }
 import ./necks { Neck }
-import ./route { Route, RouteProblem }
+import ./route { Route, RouteKind, RouteProblem }
 
 // A stretch of the axis from one fork or tip to the next.
 pub data Branch {
@@ -144,9 +144,9 @@ pub fn Axis.lines(self) -> List<Line> {
   lines
 }
 
-// Returns the shortest route along this axis between any two places. Each joins the axis where its
-// distance from the axis, less the half-width there, is least. The route runs from join to join.
-pub fn Axis.route(self, from: Point, to: Point) -> Route fails RouteProblem {
+// Returns a route along this axis between any two places. Each joins the axis where its distance
+// from the axis, less the half-width there, is least. The route runs from join to join.
+pub fn Axis.route(self, from: Point, to: Point, kind: RouteKind) -> Route fails RouteProblem {
   for place in [from, to] {
     if not place.is_finite() { fail :place_not_finite(place) }
   }
@@ -154,7 +154,11 @@ pub fn Axis.route(self, from: Point, to: Point) -> Route fails RouteProblem {
   line = if @branches.is_empty() {
     Line.only(@nodes[0])
   } else {
-    Chart.new(self, from, to, @rounding).shortest()
+    chart = Chart.new(self, from, to, @rounding)
+    match kind {
+      :shortest => chart.shortest()
+      :main_channel => chart.main_channel()
+    }
   }
 
   Route.new(line, @unresolved_necks)

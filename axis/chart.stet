@@ -15,6 +15,8 @@ internal type Chart {
   branches: [Branch],
   stretches: List<Stretch>,
   lengths: List<F64>,
+  // Each stretch's half-width at its narrowest.
+  half_widths: List<F64>,
   exits: List<List<Step>>,
   start: Size,
   goal: Size,
@@ -41,13 +43,31 @@ internal fn Chart.new(axis: Axis, from: Point, to: Point, rounding: F64) -> Char
     links.push(Link { from: node, to: branch.to })
   }
 
-  lengths = stretches.map(stretch => stretch.line(axis.branches).length())
+  var lengths = List<F64>(), half_widths = List<F64>()
+  for stretch in stretches {
+    line = stretch.line(axis.branches)
+    lengths.push(line.length())
+    half_widths.push(line.narrowest().half_width)
+  }
+
   exits = exits_of(goal + 1, links)
-  Chart { branches: axis.branches, stretches, lengths, exits, start, goal, rounding }
+  Chart { branches: axis.branches, stretches, lengths, half_widths, exits, start, goal, rounding }
 }
 
 internal fn Chart.shortest(self) -> Line {
-  @line_along(best_way(@exits, @lengths, @start, @goal) else panic("an axis is in one piece"))
+  @line_along(@way_by(List.filled(@lengths.size, 0.0)))
+}
+
+// Ranks the stretches by their widths, in units of the rounding. Those of the shortest way get a
+// little more, so that the channel only leaves it for a way that's wider by more than rounding.
+internal fn Chart.main_channel(self) -> Line {
+  var ranks = @half_widths.map(half_width => (half_width / @rounding).round())
+  for step in @way_by(List.filled(ranks.size, 0.0)) { ranks[step.link] += 1.5 }
+  @line_along(@way_by(ranks))
+}
+
+fn Chart.way_by(self, ranks: [F64]) -> List<Step> {
+  best_way(@exits, @lengths, ranks, @start, @goal) else panic("an axis is in one piece")
 }
 
 // Joins that are only rounding apart are the same.

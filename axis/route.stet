@@ -4,6 +4,12 @@ import ../shape/plane { Point }
 import ./line { AxisPoint, Line, Sides }
 import ./necks { Neck }
 
+pub type RouteKind =
+  // The least length along the lines.
+  | shortest
+  // The wider side of every island. It only leaves the shortest route for a way that's wider.
+  | main_channel
+
 pub type Route {
   // Its left and right are as seen in the direction of travel.
   pub readonly line: Line,

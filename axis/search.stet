@@ -3,17 +3,27 @@
 import ./chains { Step }
 
 // A step out of a node that's been reached, and the length of the whole way to its end.
-type Offer { step: Step, length: F64 }
+type Offer { step: Step, rank: F64, length: F64 }
 
-// Returns the steps of the shortest way, or none if there's no way. `lengths` has each link's.
-internal fn best_way(exits: [List<Step>], lengths: [F64], start: Size, goal: Size) -> List<Step>? {
+// Returns the steps of a way, or none if there's no way. Each link has a length and a rank.
+//
+// It grows a tree from the start, always by the link of the highest rank, and among those by the
+// shortest way. So if all ranks are equal, the way is the shortest (Dijkstra's algorithm). In any
+// case, no part of it can be replaced by one whose lowest rank is higher (Prim's algorithm).
+internal fn best_way(
+  exits: [List<Step>],
+  lengths: [F64],
+  ranks: [F64],
+  start: Size,
+  goal: Size,
+) -> List<Step>? {
   var is_reached = List.filled(exits.size, false), taken = List<Step>()
   var offers = Heap<Offer>(), node = start, length = 0.0
   while node != goal {
     is_reached[node] = true
     for step in exits[node] {
       if not is_reached[step.to] {
-        offers.push(Offer { step, length: length + lengths[step.link] }, is_better)
+        offers.push(Offer { step, rank: ranks[step.link], length: length + lengths[step.link] }, is_better)
       }
     }
 
@@ -26,7 +36,7 @@ internal fn best_way(exits: [List<Step>], lengths: [F64], start: Size, goal: Siz
   way_to(goal, taken)
 }
 
-fn is_better(a: Offer, b: Offer) -> Bool { a.length < b.length }
+fn is_better(a: Offer, b: Offer) -> Bool { (-a.rank, a.length) < (-b.rank, b.length) }
 
 // Picks out the steps that led to a node, from all those of a search in the order it took them.
 fn way_to(goal: Size, taken: [Step]) -> List<Step> {
