@@ -1,6 +1,8 @@
 // Routes through shapes whose answers are known.
 
-import ./centerlines { Axis, Place, Point, Polygon, Route, RouteKind, Sides, medial_axis }
+import ./centerlines {
+  Axis, AxisPoint, Place, Point, Polygon, Route, RouteKind, Sides, medial_axis,
+}
 import ./model
 import ./rules
 import ./shapes { box, heading, ring, solid, turned_by }
@@ -172,4 +174,63 @@ test "a place that isn't finite is refused" {
   axis = axis_of(bar())
   expect axis.route(at(F64.nan(), 5), at(50, 5), kind) fails :place_not_finite(_)
   expect axis.route(at(50, 5), at(F64.infinity(), 5), kind) fails :place_not_finite(_)
+}
+
+fn too_narrow_at(axis: Axis, from: Point, to: Point, kind: RouteKind, least: F64) -> AxisPoint {
+  _ = axis.route(from, to, kind, least) catch :too_narrow(point) { return point }
+  panic("expected no way to be wide enough")
+}
+
+test "a route's ends have to be wide enough too" {
+  (whole, kind) = (axis_of(bar()), each(RouteKind.all))
+  (from, to) = each((at(0, 0), at(50, 5)), (at(50, 5), at(0, 0)), (at(0, 0), at(0, 0)))
+  expect too_narrow_at(whole, from, to, kind, 1) == AxisPoint { position: at(0, 0), half_width: 0 }
+  expect_ends(whole.spine().route(at(0, 0), at(50, 5), kind, 1), at(5, 5), at(50, 5), length: 45)
+}
+
+test "an equal half-width is enough for a route, even on an axis of one point" {
+  axis = axis_of(Polygon { outline: box(0, 0, each(10.0, 100.0), 10) }).spine()
+  (from, to, kind) = (at(20, 1), at(70, 9), each(RouteKind.all))
+  expect axis.route(from, to, kind, min_half_width: 5) == axis.route(from, to, kind, -0.0)
+  expect too_narrow_at(axis, from, to, kind, 5.0.nextafter(6.0)).half_width == 5.0
+}
+
+test "a wide boat's shortest route keeps out of the chute" {
+  (axis, from, to) = (lake_with_a_chute(), at(10, 15), at(90, 15))
+  shortest = axis.route(from, to, :shortest)
+  expect axis.route(from, to, :shortest, shortest.narrowest.half_width) == shortest
+  expect axis.route(from, to, :shortest, 3) == axis.route(from, to, :main_channel)
+  expect too_narrow_at(axis, from, to, each(RouteKind.all), 11).half_width.is_near(10.0, 0.01)
+}
+
+test "a wide boat's shortest route goes the long way round a notched frame" {
+  route = notched_frame().route(at(10, 1), at(20, 1), :shortest, min_half_width: 0.8)
+  expect_ends(route, at(10, 1), at(20, 1), length: 100.81)
+}
+
+test "a route that's too narrow gives the main channel's narrowest point" {
+  kind = each(RouteKind.all)
+  gorge = too_narrow_at(lake_with_a_gorge(), at(10, 15), at(130, 15), kind, 1.5)
+  expect 99.99 <= gorge.position.x <= 130.01 and is_at(gorge.position, gorge.position.x, 15)
+  expect gorge.half_width.is_near(1.0, 0.01)
+
+  notch = too_narrow_at(notched_strip(), at(4, 4), at(56, 4), kind, 0.6)
+  expect is_at(notch.position, 40, 0.3) and notch.half_width.is_near(0.3, 0.01)
+}
+
+test "a least half-width that's negative or not a number is refused, and infinity is too wide" {
+  (axis, from, to, kind) = (axis_of(bar()), at(20, 1), at(70, 9), each(RouteKind.all))
+  expect axis.route(from, to, kind, each(-1.0, F64.nan())) fails :invalid_min_half_width(_)
+  expect axis.route(from, to, kind, F64.infinity()) fails :too_narrow(_)
+}
+
+fn refusal(from: Point, min_half_width: F64) -> Text {
+  _ = axis_of(bar()).route(from, at(50, 5), :shortest, min_half_width) catch e { return "{e}" }
+  "accepted"
+}
+
+test "a route is refused in plain words" {
+  expect refusal(at(F64.nan(), 5), -1) == "the place (NaN, 5) isn't finite"
+  expect refusal(at(0, 0), -1) == "the least half-width has to be 0 or more, not -1"
+  expect refusal(at(0, 0), 1) == "no way is wide enough: the half-width is 0 at (0, 0)"
 }

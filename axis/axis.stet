@@ -146,22 +146,28 @@ pub fn Axis.lines(self) -> List<Line> {
 
 // Returns a route along this axis between any two places. Each joins the axis where its distance
 // from the axis, less the half-width there, is least. The route runs from join to join.
-pub fn Axis.route(self, from: Point, to: Point, kind: RouteKind) -> Route fails RouteProblem {
+//
+// It's nowhere narrower than `min_half_width`, which never moves the joins or the main channel.
+pub fn Axis.route(self, from: Point, to: Point, kind: RouteKind, min_half_width: F64 = 0.0) -> Route fails RouteProblem {
   for place in [from, to] {
     if not place.is_finite() { fail :place_not_finite(place) }
   }
+
+  if not (min_half_width >= 0.0) { fail :invalid_min_half_width(min_half_width) }
 
   line = if @branches.is_empty() {
     Line.only(@nodes[0])
   } else {
     chart = Chart.new(self, from, to, @rounding)
     match kind {
-      :shortest => chart.shortest()
+      :shortest => chart.shortest(min_half_width) else chart.main_channel()
       :main_channel => chart.main_channel()
     }
   }
 
-  Route.new(line, @unresolved_necks)
+  route = Route.new(line, @unresolved_necks)
+  if route.narrowest.half_width < min_half_width { fail :too_narrow(route.narrowest) }
+  route
 }
 
 // Says which branches make up each line.

@@ -54,20 +54,25 @@ internal fn Chart.new(axis: Axis, from: Point, to: Point, rounding: F64) -> Char
   Chart { branches: axis.branches, stretches, lengths, half_widths, exits, start, goal, rounding }
 }
 
-internal fn Chart.shortest(self) -> Line {
-  @line_along(@way_by(List.filled(@lengths.size, 0.0)))
+// Returns none if no way is wide enough.
+internal fn Chart.shortest(self, min_half_width: F64) -> Line? {
+  @line_along(try @shortest_way(min_half_width))
 }
 
 // Ranks the stretches by their widths, in units of the rounding. Those of the shortest way get a
 // little more, so that the channel only leaves it for a way that's wider by more than rounding.
 internal fn Chart.main_channel(self) -> Line {
+  direct = @shortest_way(min_half_width: 0.0) else panic("an axis is in one piece")
   var ranks = @half_widths.map(half_width => (half_width / @rounding).round())
-  for step in @way_by(List.filled(ranks.size, 0.0)) { ranks[step.link] += 1.5 }
-  @line_along(@way_by(ranks))
+  for step in direct { ranks[step.link] += 1.5 }
+
+  way = best_way(@exits, @lengths, ranks.map(rank => some(rank)), @start, @goal)
+  @line_along(way else panic("an axis is in one piece"))
 }
 
-fn Chart.way_by(self, ranks: [F64]) -> List<Step> {
-  best_way(@exits, @lengths, ranks, @start, @goal) else panic("an axis is in one piece")
+fn Chart.shortest_way(self, min_half_width: F64) -> List<Step>? {
+  ranks = @half_widths.map(half_width => if half_width < min_half_width { none } else { some(0.0) })
+  best_way(@exits, @lengths, ranks, @start, @goal)
 }
 
 // Joins that are only rounding apart are the same.

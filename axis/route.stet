@@ -26,12 +26,20 @@ Route is Equal
 // A route of one point has no sides.
 pub data RoutePoint { position: Point, half_width: F64, sides: Sides? }
 
-pub type RouteProblem = place_not_finite(Point)
+pub type RouteProblem =
+  | place_not_finite(Point)
+  // The least half-width is negative, or isn't a number.
+  | invalid_min_half_width(F64)
+  // No way is wide enough. This is the main channel's narrowest point.
+  | too_narrow(AxisPoint)
 
 RouteProblem is Shown {
   fn text(self) -> Text {
     match self {
       :place_not_finite(place) => "the place ({place.x}, {place.y}) isn't finite"
+      :invalid_min_half_width(number) => "the least half-width has to be 0 or more, not {number}"
+      :too_narrow(AxisPoint { position, half_width }) =>
+        "no way is wide enough: the half-width is {half_width} at ({position.x}, {position.y})"
     }
   }
 }

@@ -5,7 +5,8 @@ import ./chains { Step }
 // A step out of a node that's been reached, and the length of the whole way to its end.
 type Offer { step: Step, rank: F64, length: F64 }
 
-// Returns the steps of a way, or none if there's no way. Each link has a length and a rank.
+// Returns the steps of a way, or none if there's no way. Each link has a length, and a rank unless
+// it's closed.
 //
 // It grows a tree from the start, always by the link of the highest rank, and among those by the
 // shortest way. So if all ranks are equal, the way is the shortest (Dijkstra's algorithm). In any
@@ -13,7 +14,7 @@ type Offer { step: Step, rank: F64, length: F64 }
 internal fn best_way(
   exits: [List<Step>],
   lengths: [F64],
-  ranks: [F64],
+  ranks: [F64?],
   start: Size,
   goal: Size,
 ) -> List<Step>? {
@@ -22,8 +23,8 @@ internal fn best_way(
   while node != goal {
     is_reached[node] = true
     for step in exits[node] {
-      if not is_reached[step.to] {
-        offers.push(Offer { step, rank: ranks[step.link], length: length + lengths[step.link] }, is_better)
+      if not is_reached[step.to] and ranks[step.link] is some(rank) {
+        offers.push(Offer { step, rank, length: length + lengths[step.link] }, is_better)
       }
     }
 
@@ -36,7 +37,10 @@ internal fn best_way(
   way_to(goal, taken)
 }
 
-fn is_better(a: Offer, b: Offer) -> Bool { (-a.rank, a.length) < (-b.rank, b.length) }
+// The link settles a tie, so that closing links that the way doesn't use won't change it.
+fn is_better(a: Offer, b: Offer) -> Bool {
+  (-a.rank, a.length, a.step.link) < (-b.rank, b.length, b.step.link)
+}
 
 // Picks out the steps that led to a node, from all those of a search in the order it took them.
 fn way_to(goal: Size, taken: [Step]) -> List<Step> {
