@@ -52,6 +52,10 @@ pub fn generated(family: Family, treatment: Treatment, seed: u32) -> Polygon {
     :blob => blob(edit rng)
   }
 
+  treated(polygon, treatment, edit rng)
+}
+
+pub fn treated(polygon: Polygon, treatment: Treatment, edit rng: Rng) -> Polygon {
   angle = tau * rng.float()
   match treatment {
     :untouched => polygon
@@ -137,6 +141,20 @@ fn skyline(edit rng: Rng) -> Polygon {
 
   polygon.outline.push(Point { x, y: 0.0 })
   polygon
+}
+
+// Blocks in rows and columns, with canals of just a few widths between them.
+pub fn canals(edit rng: Rng) -> Polygon {
+  (columns, rows) = (1 + rng.below(3), 1 + rng.below(3))
+  holes = List.filled_by(columns * rows, i => {
+    (x, y) = (F64(1 + 5 * (i % columns)), F64(1 + 5 * (i / columns)))
+    insets = List.filled_by(4, _ => [0.0, 0.0, 0.0, 1.0][rng.below(4)])
+    var block = box(x + insets[0], y + insets[1], x + 4.0 - insets[2], y + 4.0 - insets[3])
+    if rng.below(3) == 0 { block.insert(1, Point { x: x + 2.0, y: y - 0.5 }) }
+    block
+  })
+
+  Polygon { outline: box(0, 0, F64(1 + 5 * columns), F64(1 + 5 * rows)), holes }
 }
 
 // A regular polygon or star, perhaps with a hole in its middle.
