@@ -148,7 +148,8 @@ pub fn Axis.lines(self) -> List<Line> {
 // from the axis, less the half-width there, is least. The route runs from join to join.
 //
 // It's nowhere narrower than `min_half_width`, which never moves the joins or the main channel.
-pub fn Axis.route(self, from: Point, to: Point, kind: RouteKind, min_half_width: F64 = 0.0) -> Route fails RouteProblem {
+pub fn Axis.route(self, from: Point, to: Point, kind: RouteKind, min_half_width: F64 = 0.0) -> Route
+    fails RouteProblem {
   for place in [from, to] {
     if not place.is_finite() { fail :place_not_finite(place) }
   }

@@ -1,7 +1,7 @@
 // Traces large and awkward polygons, and checks each graph as a whole, and how long it took.
-// An argument sets the number of points.
+// It also times routes through each. An argument sets the number of points.
 
-import centerlines { Axis, Point, Polygon, medial_axis }
+import centerlines { Axis, Point, Polygon, RouteKind, medial_axis }
 import math { tau }
 import random
 import unix { Process }
@@ -45,6 +45,7 @@ fn main() {
     }
   }
 
+  check_fine_routes()
   for shape in too_slow { Log.line("too slow: {shape}") }
   if not too_slow.is_empty() { panic("a shape took far longer than a coast of its size") }
 }
@@ -59,7 +60,44 @@ fn checked_ms(polygon: Polygon) -> Int {
   if not axis.area.is_near(area, area * 1e-9) { panic("the graph doesn't cover the shape") }
   if axis.spine().loop_count != polygon.holes.size { panic("a hole has no loop") }
   check_some_widths(polygon, axis)
+  check_routes(polygon, axis, tracing_ms: ms)
   ms
+}
+
+// At a fine accuracy, a few corners make a great many points, each of which was quick to trace.
+fn check_fine_routes() {
+  polygon = Polygon { outline: box(0.0, 0.0, 9.0, 9.0), holes: [box(4.0, 4.1, 5.0, 5.0)] }
+  start = cpu_ms()
+  axis = medial_axis(polygon, 1e-10)
+  ms = cpu_ms() - start
+  check_routes(polygon, axis, tracing_ms: ms)
+  Log.line("fine frame: {ms} ms")
+}
+
+// The places are far apart. The boat only just fits the main channel, and the ship doesn't, which
+// takes the most searching.
+fn check_routes(polygon: Polygon, axis: Axis, tracing_ms: Int) {
+  (from, to) = (axis.nodes[0].position, polygon.outline[polygon.outline.size / 2])
+  mouth = axis.spine().route(to, to, :shortest).narrowest.position
+  channel = axis.route(from, mouth, :main_channel)
+  boat = channel.narrowest.half_width
+
+  var slowest_ms = 0
+  for kind in RouteKind.all {
+    for (end, least) in [(to, 0.0), (mouth, boat), (mouth, 2.0 * boat)] {
+      start = cpu_ms()
+      route = some(axis.route(from, end, kind, least)) catch :too_narrow(_) { none }
+      slowest_ms = max(slowest_ms, cpu_ms() - start)
+
+      if (route is none) != (least > boat) { panic("a route doesn't fit just the right boats") }
+      if end == mouth and route is some(found) and found.length > channel.length * (1.0 + 1e-9) {
+        panic("the shortest route is longer than the main channel")
+      }
+    }
+  }
+
+  Log.line("slowest route: {slowest_ms} ms")
+  if slowest_ms >= tracing_ms { panic("a route took as long as the tracing") }
 }
 
 // Unlike the time on a clock, this doesn't grow while other programs have the processor.
