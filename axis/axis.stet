@@ -150,6 +150,15 @@ pub fn Axis.lines(self) -> List<Line> {
 // It's nowhere narrower than `min_half_width`, which never moves the joins or the main channel.
 pub fn Axis.route(self, from: Point, to: Point, kind: RouteKind, min_half_width: F64 = 0.0) -> Route
     fails RouteProblem {
+  spec are_finite = from.is_finite() and to.is_finite()
+
+  claim (fails :place_not_finite(_)) == not are_finite
+  claim (fails :invalid_min_half_width(_)) == (are_finite and not (min_half_width >= 0.0))
+  claim if fails :too_narrow(point) { not (point.half_width >= min_half_width) }
+  claim if succeeds {
+    every point in result.line.points { not (point.half_width < min_half_width) }
+  }
+
   for place in [from, to] {
     if not place.is_finite() { fail :place_not_finite(place) }
   }
@@ -167,7 +176,7 @@ pub fn Axis.route(self, from: Point, to: Point, kind: RouteKind, min_half_width:
   }
 
   route = Route.new(line, @unresolved_necks)
-  if route.narrowest.half_width < min_half_width { fail :too_narrow(route.narrowest) }
+  if not (route.narrowest.half_width >= min_half_width) { fail :too_narrow(route.narrowest) }
   route
 }
 

@@ -43,6 +43,11 @@ internal spec fn Line.strokes_backward(self) -> [Stroke] {
   @strokes().reversed().map(stroke => stroke.reversed())
 }
 
+internal spec fn Line.is_narrowest_at(self, narrowest: AxisPoint) -> Bool {
+  any point in @points { identical(point, narrowest) }
+    and every point in @points { not (point.half_width < narrowest.half_width) }
+}
+
 internal fn AxisPoint.of(disc: Disc) -> AxisPoint {
   AxisPoint { position: disc.center, half_width: disc.radius }
 }
@@ -97,6 +102,8 @@ internal fn Line.distances(self) -> List<F64> {
 }
 
 internal fn Line.narrowest(self) -> AxisPoint {
+  claim @is_narrowest_at(result)
+
   var narrowest = @start()
   for point in @points {
     if point.half_width < narrowest.half_width { narrowest = point }

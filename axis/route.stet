@@ -20,6 +20,7 @@ pub type Route {
   // How far along the line each of its points is.
   distances: List<F64>,
 }
+  claim @line.is_narrowest_at(@narrowest)
 
 Route is Equal
 
@@ -58,6 +59,8 @@ internal fn Route.new(take line: Line, necks: [Neck]) -> Route {
 // Returns what's at a distance along the route, or none if that isn't from 0 to its length. Where
 // two steps meet, the sides are those of the one ahead.
 pub fn Route.at(self, distance: F64) -> RoutePoint? {
+  claim (result is not none) == (0.0 <= distance <= @length)
+
   if not 0.0 <= distance <= @length { return none }
 
   // This passes over any steps that have no length, whose sides may face any way.
