@@ -2,7 +2,7 @@
 
 import ../shape/plane { Point }
 import ./axis { Axis, Branch }
-import ./chains { Link, Step, exits_of }
+import ./chains { Link, Step, are_exits_of, exits_of }
 import ./join { Join }
 import ./line { Line, Spot, joined }
 import ./search { best_way }
@@ -14,6 +14,7 @@ type Stretch { branch: Size, start: Spot, end: Spot }
 internal type Chart {
   branches: [Branch],
   stretches: List<Stretch>,
+  links: List<Link>,
   lengths: List<F64>,
   // Each stretch's half-width at its narrowest.
   half_widths: List<F64>,
@@ -22,6 +23,7 @@ internal type Chart {
   goal: Size,
   rounding: F64,
 }
+  claim are_exits_of(@exits, @links) and @half_widths.size == @links.size
 
 internal fn Chart.new(axis: Axis, from: Point, to: Point, rounding: F64) -> Chart {
   (start, goal) = (axis.nodes.size, axis.nodes.size + 1)
@@ -51,7 +53,17 @@ internal fn Chart.new(axis: Axis, from: Point, to: Point, rounding: F64) -> Char
   }
 
   exits = exits_of(goal + 1, links)
-  Chart { branches: axis.branches, stretches, lengths, half_widths, exits, start, goal, rounding }
+  Chart {
+    branches: axis.branches,
+    stretches,
+    links,
+    lengths,
+    half_widths,
+    exits,
+    start,
+    goal,
+    rounding,
+  }
 }
 
 // Returns none if no way is wide enough.
@@ -66,13 +78,13 @@ internal fn Chart.main_channel(self) -> Line {
   var ranks = @half_widths.map(half_width => (half_width / @rounding).round())
   for step in direct { ranks[step.link] += 1.5 }
 
-  way = best_way(@exits, @lengths, ranks.map(rank => some(rank)), @start, @goal)
+  way = best_way(@exits, @lengths, ranks.map(rank => some(rank)), @start, @goal, @links)
   @line_along(way else panic("an axis is in one piece"))
 }
 
 fn Chart.shortest_way(self, min_half_width: F64) -> List<Step>? {
   ranks = @half_widths.map(half_width => if half_width < min_half_width { none } else { some(0.0) })
-  best_way(@exits, @lengths, ranks, @start, @goal)
+  best_way(@exits, @lengths, ranks, @start, @goal, @links)
 }
 
 // Joins that are only rounding apart are the same.
