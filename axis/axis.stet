@@ -8,6 +8,7 @@ part proofs/axis
 import ../shape/plane { Point }
 import ./chains { Chain, Link, Step, chains_of, times_taken }
 import ./chart { Chart }
+import ./join { Join }
 import ./line { AxisPoint, Line, Stroke, joined }
 import ./necks { Neck }
 import ./route { Route, RouteKind, RouteProblem }
@@ -159,6 +160,12 @@ pub fn Axis.route(self, from: Point, to: Point, kind: RouteKind, min_half_width:
     every point in result.line.points { not (point.half_width < min_half_width) }
   }
 
+  claim if succeeds {
+    identical(result.line.start(), @join_of(from))
+      and (result.line.sides.size == 0 or identical(result.line.end(), @join_of(to)))
+      and every stroke in result.line.strokes() { is_on_a_branch(stroke, @branches) }
+  }
+
   for place in [from, to] {
     if not place.is_finite() { fail :place_not_finite(place) }
   }
@@ -239,6 +246,22 @@ spec fn Axis.is_drawn_as(self, chain: Chain, line: Line) -> Bool {
     and max(chain.from, chain.to) < @nodes.size
     and identical(line.points[0], @nodes[chain.from])
     and identical(line.points[line.points.size - 1], @nodes[chain.to])
+}
+
+spec fn Axis.join_of(self, place: Point) -> AxisPoint {
+  if @branches.size == 0 {
+    @nodes[0]
+  } else {
+    Join.of(place, @branches, @rounding).point(@branches)
+  }
+}
+
+// Says that a stroke lies along a step of some branch, with the left and right that it has that
+// way.
+internal spec fn is_on_a_branch(stroke: Stroke, branches: [Branch]) -> Bool {
+  any branch in branches {
+    branch.line.holds(stroke) or branch.line.holds(stroke.reversed())
+  }
 }
 
 spec fn Axis.strokes_of(self, step: Step) -> [Stroke] {

@@ -14,6 +14,8 @@ const horizon = 1e30 * max_scale
 internal fn Join.of(place: Point, branches: [Branch], rounding: F64) -> Join {
   require not branches.is_empty()
 
+  claim result.is_on(branches)
+
   reach = place.max_abs_component()
   viewpoint = if reach > horizon { place * (horizon / reach) } else { place }
   landmark = branches[0].line.start().position
@@ -32,6 +34,16 @@ internal fn Join.of(place: Point, branches: [Branch], rounding: F64) -> Join {
   }
 
   best
+}
+
+internal spec fn Join.is_on(self, branches: [Branch]) -> Bool {
+  @branch < branches.size and branches[@branch].line.has(@spot)
+}
+
+internal spec fn Join.point(self, branches: [Branch]) -> AxisPoint {
+  require @is_on(branches)
+
+  branches[@branch].line.point_at(@spot)
 }
 
 // A spot that's within `rounding` of either end is taken as that end. Otherwise a route could start

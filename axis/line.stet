@@ -14,7 +14,7 @@ pub data Line { points: List<AxisPoint>, sides: List<Sides> } where points.size 
 
 // A place on a line, which is a share of the way from one of its points to the next. The share is
 // less than 1, so that each place has only one name.
-internal data Spot { index: Size, share: F64 }
+internal data Spot { index: Size, share: F64 } where 0.0 <= share < 1.0
 
 // All that a line says about one of its straight pieces.
 internal spec data Stroke { start: AxisPoint, end: AxisPoint, left: Side, right: Side }
@@ -48,6 +48,27 @@ internal spec fn Line.is_narrowest_at(self, narrowest: AxisPoint) -> Bool {
     and every point in @points { not (point.half_width < narrowest.half_width) }
 }
 
+// Says that a stroke is all or part of one of the line's steps, and has that step's sides.
+internal spec fn Line.holds(self, stroke: Stroke) -> Bool {
+  any step, sides in @sides {
+    sides.left == stroke.left
+      and sides.right == stroke.right
+      and @is_on_step(stroke.start, step)
+      and @is_on_step(stroke.end, step)
+  }
+}
+
+spec fn Line.is_on_step(self, point: AxisPoint, step: Int) -> Bool {
+  0 <= step < @sides.size
+    and (identical(point, @points[step]) or identical(point, @points[step + 1]) or any share: F64 {
+      0.0 < share < 1.0 and identical(point, @points[step].toward(@points[step + 1], share))
+    })
+}
+
+internal spec fn Line.has(self, spot: Spot) -> Bool {
+  spot.index < @sides.size or (spot.index == @sides.size and spot.share == 0.0)
+}
+
 internal fn AxisPoint.of(disc: Disc) -> AxisPoint {
   AxisPoint { position: disc.center, half_width: disc.radius }
 }
@@ -69,6 +90,10 @@ internal fn AxisPoint.toward(self, other: AxisPoint, share: F64) -> AxisPoint {
 
 internal fn Spot.at(index: Size) -> Spot { Spot { index, share: 0.0 } }
 
+internal fn Spot.is_before(self, other: Spot) -> Bool {
+  @index < other.index or (@index == other.index and @share < other.share)
+}
+
 internal fn Line.only(point: AxisPoint) -> Line { Line { points: [point], sides: [] } }
 
 internal fn Line.start(self) -> AxisPoint { @points[0] }
@@ -82,6 +107,11 @@ internal fn Line.point_at(self, spot: Spot) -> AxisPoint {
 
 // Returns the part of the line from one spot to another that's no earlier.
 internal fn Line.between(self, start: Spot, end: Spot) -> Line {
+  proved require @has(start), @has(end), not end.is_before(start)
+
+  claim identical(result.start(), @point_at(start)) and identical(result.end(), @point_at(end))
+  claim every stroke in result.strokes() { @holds(stroke) }
+
   last = if end.share > 0.0 { end.index + 1 } else { end.index }
   var points = copy @points[start.index..last + 1]
   points[0] = @point_at(start)
