@@ -156,6 +156,8 @@ pub fn Axis.route(self, from: Point, to: Point, kind: RouteKind, min_half_width:
   claim (fails :place_not_finite(_)) == not are_finite
   claim (fails :invalid_min_half_width(_)) == (are_finite and not (min_half_width >= 0.0))
   claim if fails :too_narrow(point) { not (point.half_width >= min_half_width) }
+
+  // No boat runs aground.
   claim if succeeds {
     every point in result.line.points { not (point.half_width < min_half_width) }
   }
@@ -172,6 +174,7 @@ pub fn Axis.route(self, from: Point, to: Point, kind: RouteKind, min_half_width:
 
   if not (min_half_width >= 0.0) { fail :invalid_min_half_width(min_half_width) }
 
+  // If no way is wide enough, it's the main channel that shows where.
   line = if @branches.is_empty() {
     Line.only(@nodes[0])
   } else {

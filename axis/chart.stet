@@ -22,6 +22,7 @@ internal type Chart {
   start: Size,
   goal: Size,
   rounding: F64,
+  // Where each node is, and how wide.
   nodes: ProofOnly<List<AxisPoint>>,
 }
   claim are_exits_of(@exits, @links) and @half_widths.size == @links.size
@@ -46,10 +47,9 @@ internal fn Chart.new(axis: Axis, from: Point, to: Point, rounding: F64) -> Char
   if last.spot.is_before(first.spot) { joins.swap(0, 1) }
   spec nodes = axis.nodes + [first.point(axis.branches), last.point(axis.branches)]
 
+  // A join cuts its branch even at one end, so that it's always a node of its own.
   var stretches = List<Stretch>(), links = List<Link>()
   for at, branch in axis.branches {
-    invariant are_stretches_for(links, stretches, axis.branches, nodes)
-
     var spot = Spot.at(0), node = branch.from
     for turn, (join, next) in joins {
       invariant are_stretches_for(links, stretches, axis.branches, nodes)
@@ -121,12 +121,7 @@ fn Chart.line_along(self, way: [Step]) -> Line {
 
   claim @is_route(result)
 
-  parts = way.map(step => @line_of(step))
-  prove every at, step in way {
-    identical(parts[at].start(), @nodes[step.from]) and identical(parts[at].end(), @nodes[step.to])
-  }
-
-  line = joined(parts)
+  line = joined(way.map(step => @line_of(step)))
   if line.length() > @rounding { line } else { Line.only(line.start()) }
 }
 

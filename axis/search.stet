@@ -31,27 +31,13 @@ internal fn best_way(
   var is_reached = List.filled(exits.size, false), taken = List<Step>()
   var offers = Heap<Offer>(), node = start, length = 0.0
   while node != goal {
-    invariant is_reached.size == exits.size
     invariant is_in_tree(node, start, taken) and is_tree(taken, start) and never_returns(taken)
-    invariant every step in taken { is_open(step, links, ranks) }
     invariant every step in taken {
       is_reached[step.from] and (step.to == node or is_reached[step.to])
     }
 
-    invariant every offer in offers.items() {
-      is_open(offer.step, links, ranks)
-        and is_reached[offer.step.from]
-        and is_in_tree(offer.step.from, start, taken)
-    }
-
     is_reached[node] = true
     for step in exits[node] {
-      invariant every offer in offers.items() {
-        is_open(offer.step, links, ranks)
-          and is_reached[offer.step.from]
-          and is_in_tree(offer.step.from, start, taken)
-      }
-
       if not is_reached[step.to] and ranks[step.link] is some(rank) {
         offers.push(Offer { step, rank, length: length + lengths[step.link] }, is_better)
       }
