@@ -1,6 +1,7 @@
 # centerlines
 Finds a polygon's medial axis as a branching graph with a width at every point, and prunes it to
-the main spine. Use it for the line down the middle of a river, a road or a letter.
+the main spine. Use it for the line down the middle of a river, a road or a letter, or for a
+route from one place in it to another.
 
 Add it to your project with `stet add PATH/TO/THIS/FOLDER local/centerlines`.
 
@@ -35,6 +36,7 @@ longer program, which draws a lake and a letter as SVG.
 | `axis.pruned(min_area)` | The axis without the side branches that weigh less. Try `axis.area / 100.0`. |
 | `axis.spine()` | The axis without any side branches. |
 | `axis.lines()` | The branches, joined into one line wherever there's no longer a fork. |
+| `axis.route(from, to, kind)` | A `Route` between two places, as described below. |
 | `axis.unresolved_necks` | The necks whose half-width is less than the accuracy, narrowest first. |
 | `line.points` | A polyline, with a `position` and a `half_width` at each point. |
 | `line.sides` | For each step of the polyline, the nearest border on its `left` and `right`. |
@@ -56,7 +58,72 @@ longer program, which draws a lake and a letter as SVG.
   it's just the center. With holes, it's every loop, what joins them, and the two largest limbs
   beyond them.
 
+## Routes
+Any axis, whole or pruned, gives a route from one place to another, using only what it still has.
+
+```stet
+import local/centerlines { Point, Polygon, medial_axis }
+
+fn point(x: F64, y: F64) -> Point { Point { x, y } }
+
+fn main() {
+  // A lake, and an island with a narrow chute to its south.
+  outline = [point(0, 0), point(100, 0), point(100, 60), point(0, 60)]
+  island = [point(20, 4), point(80, 4), point(80, 40), point(20, 40)]
+  whole = medial_axis(Polygon { outline, holes: [island] }, accuracy: 0.001)
+  axis = whole.pruned(whole.area / 100.0)
+
+  (source, mouth) = (point(10, 15), point(90, 15))
+  route = axis.route(source, mouth, :main_channel)
+  Console.print("{route.length.round()} long, with a half-width of {route.narrowest.half_width}")
+
+  if route.at(route.length / 2.0) is some(middle) {
+    Console.print("halfway at {middle.position.x.round()}, {middle.position.y.round()}")
+  }
+
+  for boat in [2.0, 3.0, 11.0] {
+    way = axis.route(source, mouth, :shortest, min_half_width: boat) catch :too_narrow(narrowest) {
+      Console.print("{boat} is too wide for {narrowest.half_width}")
+      continue
+    }
+
+    Console.print("{boat} has {way.length.round()} to go")
+  }
+}
+```
+
+That prints:
+```
+144 long, with a half-width of 10
+halfway at 50, 50
+2 has 96 to go
+3 has 144 to go
+11 is too wide for 10
+```
+
+| Call | What it gives |
+|-|-|
+| `route.line` | One line, with its left and right as seen in the direction of travel. |
+| `route.length` | Its length along that line. |
+| `route.narrowest` | Its narrowest point, with a `position` and a `half_width`. |
+| `route.unresolved_necks` | The axis's unresolved necks that lie on it, in the order it meets them. They don't block it. |
+| `route.at(distance)` | The `position`, `half_width` and `sides` there, or none if the distance isn't from 0 to the length. A route of one point has no sides. |
+
+- **A place** is any point, in the shape or not. It joins the axis where its distance from the axis,
+  less the half-width there, is least. So a place on a lake's shore joins the lake, even if a creek
+  runs just behind it. The route runs from join to join, and is one point if they're the same.
+- **`:shortest`** has the least length along the lines.
+- **`:main_channel`** takes the wider side of every island. It leaves the shortest route only for a
+  way that's wider than the stretch that it avoids.
+- **`min_half_width`** is optional. The route is nowhere narrower, ends included, and an equal
+  half-width is enough. It never moves the joins or the main channel.
+- **A `RouteProblem`** is `:too_narrow(point)` if no way is wide enough, with the main channel's
+  narrowest point. It's `:place_not_finite(place)` for a bad place, and
+  `:invalid_min_half_width(number)` for one that's negative or NaN.
+
 ## Limits
+- A place near a rough bank may join a narrow side branch, unless the axis is pruned first.
+- A place in a pruned-off arm may join the axis across land.
 - Without holes, a long thin tail is left off the spine when a corner or a blunt end outweighs it.
   Pruning by area can keep it: call `pruned` with a `min_area` that's less than the tail's area.
 - A thin spike at the very tip of a corner can draw the spine into that corner and up the spike.
@@ -71,6 +138,9 @@ known to slow down much more as they grow:
 - A spiral that's also far longer than it's wide: 30 seconds for 1,000 turns, at 200 to 1.
 - Long slots of uneven lengths, side by side: a minute and 460 MB for 25,000.
 
+A route through a shape of 100,000 points or 25,000 holes takes up to a quarter of a second. Each
+call looks at the whole axis, so it's quicker on a pruned one.
+
 ## How it works
 A disc rolls along the border, growing and shrinking to touch both sides, and the graph forks where
 it meets a third part (tracing/). What it meets first is decided exactly, with no tolerance or
@@ -78,6 +148,9 @@ snapping (numbers/). The arcs that it traces are then weighed, put in order and 
 polylines (axis/). Only the output is rounded, by about 1e-14 of the largest coordinate. So forks
 that are closer than that may share a position, and a point that's closer than that to the border
 may lie on it or just beyond it.
+
+For a route, the branches are cut at the two joins, and searched by length or by width. The main
+channel follows a maximum spanning tree of the widths, with ties going to the shortest route.
 
 ## What's proved
 These hold for every `Axis` (axis/axis.stet, axis/chains.stet, axis/line.stet and proved.stet):
@@ -95,6 +168,16 @@ These hold for every `Axis` (axis/axis.stet, axis/chains.stet, axis/line.stet an
   tip or where it began.
 - `pruned`, `spine` and `lines` can't panic, unless `min_area` is NaN.
 
+These hold for every call of `route` that ends without a panic (axis/axis.stet and axis/route.stet):
+- The route starts at the join that was found for `from`. Unless it's one point, it ends at the one
+  for `to`. Finding the joins is only tested.
+- Each of its steps lies along a step of that axis, with the same sides, swapped if it runs the
+  other way. A point within a step is worked out by a formula that's only tested.
+- `narrowest` is one of its points, and none is narrower.
+- A place is refused just when it isn't finite. If both are finite, `min_half_width` is refused just
+  when it's negative or NaN.
+- `at` gives none just when the distance isn't from 0 to `length`.
+
 The proofs start from the `Axis` that `medial_axis` returns, and none of them speaks of the polygon.
 
 ## What's checked on every call
@@ -104,6 +187,9 @@ and would panic sooner than return a graph that broke one.
   the side branches heaviest first.
 - Each branch's line starts and ends at its nodes.
 - The spine's weights are infinite. The others are finite, and not negative.
+
+`route` checks its narrowest point against `min_half_width`, and fails if that's too narrow. It's
+proved that this check lets no route through with a narrower point.
 
 ## What's only tested
 All of the geometry, the choice of spine, and that `medial_axis` ends without a panic. Generated
@@ -123,5 +209,15 @@ this:
 - A river's spine keeps two large ends, wherever the islands are.
 - Turning a shape doesn't change its necks.
 
+Routes through generated shapes, whole and pruned, are compared with a plain model to test that,
+apart from rounding:
+- Each place joins where it should, and no stretch is used twice.
+- No way that's wide enough is shorter than the shortest route. A route fails as too narrow only
+  when no way is wide enough, and then gives the main channel's narrowest point.
+- No way is wider between any two points of the main channel, and each of its detours is wider than
+  the stretch that it avoids.
+- The length, the necks and what `at` gives are right, and `route` ends without a panic.
+
 test/large.stet runs large shapes, and checks their areas, their loop counts and a sample of their
-half-widths, and that none takes 12 times as long as a coastline.
+half-widths, and that none takes 12 times as long as a coastline. It also checks that a route
+through each takes less time than tracing it did.
