@@ -150,6 +150,15 @@ test "among even canals, the main channel goes just round the block that's pinch
   expect channel.narrowest.half_width.is_near(1.0, 1e-9) and 52.0 < channel.length < 63.0
 }
 
+test "a huge or tiny lake has the same routes" {
+  scale = each(1e-100, 1e97)
+  lake = Polygon { outline: box(0, 0, 100, 60), holes: [box(20, 4, 80, 40)] }
+  axis = medial_axis(shapes.moved(lake, point => point * scale), 0.001 * scale)
+  (kind, length) = each((RouteKind.shortest, 96.15), (RouteKind.main_channel, 144.06))
+  route = axis.route(at(10, 15) * scale, at(90, 15) * scale, kind)
+  expect (route.length / scale).is_near(length, 0.01)
+}
+
 fn notched_strip() -> Axis {
   outline = ring([0, 0, 60, 0, 60, 8, 42, 8, 40, 0.6, 38, 8, 22, 8, 20, 1, 18, 8, 0, 8])
   medial_axis(Polygon { outline }, 0.6)
