@@ -1,8 +1,9 @@
 # Notes
 
 ## Open questions
-- **Does a route list a corridor's neck if it only goes partway along the corridor?** Taken as: only
-  if it reaches the point where that neck is reported. Its narrowest point shows the width anyway.
+- **May a thinned line leave the shape, if the tolerance is more than the half-width?** Taken as: no.
+  It goes on the map in the graph's place, so rules 1 and 3 hold for it too (rule 18). It then keeps
+  more points than the tolerance alone would need.
 
 ## Rules that always hold
 1. The graph stays inside the polygon.
@@ -25,6 +26,12 @@
     only when no way is wide enough, apart from rounding.
 15. No way that's wide enough is shorter than the shortest route, and none is wider at its narrowest
     than the main channel, apart from rounding.
+16. A thinned line is some of the line's own points, unchanged and in order. It keeps both of its
+    ends, so lines that met still meet.
+17. No point that's dropped is farther than the tolerance from the step that replaces it, in position
+    or in half-width, apart from rounding.
+18. At any tolerance, a thinned line stays inside the polygon, and passes each hole on the same side
+    as the line did. So thinning never breaks a loop.
 
 ## Other rules
 - A neck is unresolved when its half-width is less than the accuracy. It's reported, and the graph
@@ -63,6 +70,12 @@
   half-widths, so a way that rounding has left just under it is too narrow.
 - Any other tie between joins, ways or narrowest points may go either way.
 - A route's necks are just as the axis lists them. Their sides aren't turned to face along the route.
+- A route lists a corridor's neck only if it reaches the point where that neck is reported. Its
+  narrowest point shows the width anyway.
 - Where two steps of a route meet, its sides are those of the step ahead.
 - A place that isn't finite is refused before a bad least half-width is.
 - Finding a route takes less time than tracing the shape did.
+- A tolerance may be infinite. One that's negative or NaN is refused, even for a line of one point.
+- Thinning needn't keep the fewest points. A line and its reverse may keep different ones, and a
+  larger tolerance needn't keep a subset of what a smaller one does.
+- Thinning a line takes less time than tracing the shape did.
