@@ -130,6 +130,8 @@ halfway at 50, 50
 - A large tributary that joins beside or between islands can take the place of a short end on the
   spine.
 - A thin strip or dead end isn't reported as a neck, since a neck has to widen both ways.
+- A corridor of even width is one neck, reported at one point. A route that goes only partway along
+  the corridor lists it only if it reaches that point.
 
 A coastline of 100,000 points takes about 3 seconds and 200 MB. Spirals, circles and grilles of that
 size take about twice as long, and a field of 25,000 holes up to six times. Three kinds of shape are

@@ -178,6 +178,17 @@ test "a route lists the necks that it passes, in order" {
   expect is_at(notched_strip().route(at(4, 4), at(56, 4), kind).narrowest.position, 40, 0.3)
 }
 
+test "a route lists a corridor's neck only if it reaches the point where that's reported" {
+  half = ring([-9, -3, -3, -3, -3, -0.1, -1, -0.1, 1, -0.1, 3, -0.1, 3, -3, 9, -3])
+  axis = medial_axis(Polygon { outline: half + half.map(point => -point) }, 0.5)
+  [neck] = axis.unresolved_necks else panic("expected one neck")
+
+  (from, to, kind) = (at(each(-6.0, 6.0), 0), at(each(-2.0, 0.0, 2.0), 0), each(RouteKind.all))
+  route = axis.route(from, to, kind)
+  expect route.unresolved_necks == if passes(route, neck.position) { [neck] } else { [] }
+  expect route.narrowest.half_width.is_near(0.1, 1e-12)
+}
+
 test "a place that isn't finite is refused" {
   kind = each(RouteKind.all)
   axis = axis_of(bar())
