@@ -1,5 +1,6 @@
 // Finds a polygon's medial axis as a branching graph with a width at every point, and prunes it to
-// the main spine. Any axis can also give a route from one place to another.
+// the main spine. Any axis can also give a route from one place to another, and any line can be
+// thinned to a tolerance.
 
 pub module
 
@@ -8,6 +9,7 @@ import ./axis/axis
 import ./axis/line as lines
 import ./axis/necks
 import ./axis/route
+import ./axis/thinning
 import ./shape/border { Border }
 import ./shape/plane
 import ./shape/polygon as polygons
@@ -30,6 +32,7 @@ pub type Route = route.Route
 pub type RouteKind = route.RouteKind
 pub type RoutePoint = route.RoutePoint
 pub type RouteProblem = route.RouteProblem
+pub type ThinningProblem = thinning.ThinningProblem
 
 // Traces the places inside a polygon that are equally near two parts of its border. The accuracy is
 // a distance: how far the polylines and their half-widths may be from the true curves.

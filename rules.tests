@@ -121,3 +121,35 @@ pub fn mixed(a: AxisPoint, b: AxisPoint, share: F64) -> AxisPoint {
     half_width: a.half_width + (b.half_width - a.half_width) * share,
   }
 }
+
+// Rules 16 and 17. Returns where in the line each of the thinned points is.
+pub fn expect_thinned(line: Line, thinned: [AxisPoint], tolerance: F64) -> List<Size> {
+  points = line.points
+  expect thinned.first() == points.first() and thinned.last() == points.last()
+  expect (thinned.size == 1) == (points.size == 1)
+
+  noise = 1e-14 * (points.map(point => point.position.max_abs_component()).max() else 0.0)
+  var kept: List<Size> = [0]
+  for next in 1..thinned.size {
+    from = kept[next - 1]
+    found = points[from + 1..].find(thinned[next]) else panic("a point is new, or out of order")
+    to = if next == thinned.size - 1 { points.size - 1 } else { from + 1 + found }
+    for point in points[from + 1..to] {
+      spot = nearest_on(points[from], points[to], point.position)
+      expect (point.position - spot.position).length() <= tolerance + noise
+      expect (point.half_width - spot.half_width).abs() <= tolerance + noise
+    }
+
+    kept.push(to)
+  }
+
+  kept
+}
+
+fn nearest_on(start: AxisPoint, end: AxisPoint, place: Point) -> AxisPoint {
+  length = (end.position - start.position).length()
+  if length == 0.0 { return start }
+
+  step = model.Edge { ring: 0, index: 0, start: start.position, end: end.position }
+  mixed(start, end, (step.nearest_to(place) - start.position).length() / length)
+}

@@ -3,6 +3,7 @@
 import ../shape/plane { Disc, Point, distance }
 import ../shape/polygon { Side }
 import ./chains { Step }
+import ./thinning { ThinningProblem, points_to_keep }
 
 pub data AxisPoint { position: Point, half_width: F64 }
 
@@ -148,6 +149,14 @@ pub fn Line.reversed(self) -> Line {
 
   sides = @sides.reversed().map(each => Sides { left: each.right, right: each.left })
   Line { points: @points.reversed(), sides }
+}
+
+// Returns some of the line's own points, in order, and always its first and last. Each point that's
+// dropped is within the tolerance of the step that replaces it, in position and in half-width.
+pub fn Line.thinned(self, tolerance: F64) -> List<AxisPoint> fails ThinningProblem {
+  if not (tolerance >= 0.0) { fail :invalid_tolerance(tolerance) }
+
+  points_to_keep(self, tolerance).map(at => @points[at])
 }
 
 // Turns a link's line to run the way that a step takes that link.

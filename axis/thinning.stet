@@ -1,0 +1,85 @@
+// Chooses which of a line's points to keep when it's thinned.
+
+import ../shape/plane { Point, distance }
+import ./line { AxisPoint, Line }
+
+pub type ThinningProblem =
+  // The tolerance is negative, or isn't a number.
+  | invalid_tolerance(F64)
+
+ThinningProblem is Shown {
+  fn text(self) -> Text {
+    match self {
+      :invalid_tolerance(number) => "the tolerance has to be 0 or more, not {number}"
+    }
+  }
+}
+
+// The search for a step's end stops once what's in doubt is under one part in this many of the
+// step. That bounds how often each point is looked at, however long the line is.
+const search_parts = 64
+
+// Returns the indexes of the points to keep.
+internal fn points_to_keep(line: Line, tolerance: F64) -> List<Size> {
+  last = line.sides.size
+  if last > 0 and can_replace(line, 0, last, tolerance) { return [0, last] }
+
+  var kept: List<Size> = [0], from = 0
+  while from < last {
+    decreases last - from
+
+    from = end_of_step(line, from, tolerance)
+    kept.push(from)
+  }
+
+  kept
+}
+
+// Doubles a step until it goes too far, and then closes in on its end by halves.
+fn end_of_step(line: Line, from: Size, tolerance: F64) -> Size {
+  require from < line.sides.size
+
+  claim from < result <= line.sides.size
+
+  last = line.sides.size
+  var reached = from + 1, too_far = min(from + 2, last)
+  while reached < last and can_replace(line, from, too_far, tolerance) {
+    decreases last - reached
+
+    reached = too_far
+    too_far = min(reached + (reached - from), last)
+  }
+
+  while too_far - reached > 1 + (reached - from) / search_parts {
+    decreases too_far - reached
+
+    middle = (reached + too_far) / 2
+    if can_replace(line, from, middle, tolerance) { reached = middle } else { too_far = middle }
+  }
+
+  reached
+}
+
+// Says whether one step can take the place of the line between two of its points.
+fn can_replace(line: Line, from: Size, to: Size, tolerance: F64) -> Bool {
+  (start, end) = (line.points[from], line.points[to])
+  for at in from + 1..to {
+    point = line.points[at]
+    nearest = start.toward(end, nearest_share(start.position, end.position, point.position))
+    offset = distance(point.position, nearest.position)
+    if not (offset <= tolerance and (point.half_width - nearest.half_width).abs() <= tolerance) {
+      return false
+    }
+  }
+
+  true
+}
+
+// Returns what share of the way along a step its nearest spot to a place is.
+fn nearest_share(start: Point, end: Point, place: Point) -> F64 {
+  span = end - start
+  share = (place - start).dot(span) / span.length_squared()
+
+  // If the step has no length, then the share is NaN, and its start is as near as any spot.
+  if share >= 1.0 { 1.0 } else if share > 0.0 { share } else { 0.0 }
+}
