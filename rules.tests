@@ -153,3 +153,28 @@ fn nearest_on(start: AxisPoint, end: AxisPoint, place: Point) -> AxisPoint {
   step = model.Edge { ring: 0, index: 0, start: start.position, end: end.position }
   mixed(start, end, (step.nearest_to(place) - start.position).length() / length)
 }
+
+// Rule 18. No step that replaces a stretch of the line touches the border, other than at a tip, and
+// no corner lies between the two.
+pub fn expect_no_land_skipped(polygon: Polygon, line: Line, kept: [Size]) {
+  (border, steps, noise) = (model.edges(polygon), steps_of(line), rounding(polygon))
+  for next in 1..kept.size {
+    stretch = copy steps[kept[next - 1]..kept[next]]
+    if stretch.size == 1 { continue }
+
+    (start, end) = (stretch[0].start, stretch[stretch.size - 1].end)
+    step = model.Edge { ring: 0, index: 0, start, end }
+    (middle, circuit) = (start.mix(end, 0.5), stretch + [step])
+    expect model.is_inside(border, middle) and model.clearance(border, middle) > noise
+    for edge in border {
+      if [start, end].all(tip => model.clearance([edge], tip) > noise) {
+        expect not (edge.separates(step) and step.separates(edge))
+      }
+
+      if [start, end].all(tip => (edge.start - tip).length() > noise) {
+        expect model.clearance([step], edge.start) > noise
+        expect not model.is_inside(circuit, edge.start)
+      }
+    }
+  }
+}

@@ -1,8 +1,10 @@
-// Thinned lines whose answers are known.
+// Thinned lines whose answers are known, and the rules of thinning on generated shapes.
 
+import random
 import ./centerlines { AxisPoint, Line, Place, Point, Polygon, Sides, medial_axis }
 import ./rules
-import ./shapes { box, ring, round_ring, solid }
+import ./model
+import ./shapes { Family, Treatment, box, ring, round_ring, solid }
 
 fn at(x: F64, y: F64) -> Point { Point { x, y } }
 
@@ -129,4 +131,76 @@ test "repeated points are thinned, and a step of no length is measured from its 
   expect thinned(line_through([here, here, here]), 0) == [here, here]
   expect thinned(line_through([here, there, here]), 5) == [here, here]
   expect thinned(line_through([here, there, here]), 4.9) == [here, there, here]
+}
+
+fn thinned_inside(polygon: Polygon, line: Line, tolerance: F64) -> List<AxisPoint> {
+  points = line.thinned(tolerance)
+  rules.expect_no_land_skipped(polygon, line, rules.expect_thinned(line, points, tolerance))
+  points
+}
+
+test "no tolerance cuts a bend's corner across land" {
+  line = spine_of(bend(), accuracy: each(0.001, 100.0))
+  expect 2 < thinned_inside(bend(), line, each(60.0, F64.infinity())).size <= 5
+}
+
+test "no tolerance shrinks a loop onto its island" {
+  points = thinned_inside(round_moat(), spine_of(round_moat()), each(50.0, F64.infinity()))
+  expect 3 < points.size <= 8
+}
+
+test "a route from corner to corner isn't thinned onto the bank between them" {
+  turn = shapes.heading(F64(each(0..12)))
+  bar = shapes.moved(Polygon { outline: box(0, 0, 100, 10) }, corner => corner.rotate(turn))
+  route = medial_axis(bar, 0.001).route(at(0, 0), at(100, 0).rotate(turn), :shortest)
+  expect thinned_inside(bar, route.line, 10).size == 3
+}
+
+test "a line that can stay inside is thinned by a tolerance that's more than its half-width" {
+  expect thinned_inside(divided_bar(), spine_of(divided_bar()), F64.infinity()).size == 2
+}
+
+test "no step cuts a corner that juts in between two discs" {
+  polygon = solid([20, 5, 7, 15, 11, 18, 14, 17, 10, 15])
+  route = medial_axis(polygon, 100).route(at(8, 5), at(13, 16), :shortest)
+  _ = thinned_inside(polygon, each(route.line, route.line.reversed()), 100)
+}
+
+test "no step cuts a corner where a coarse route's end overstates its half-width" {
+  polygon = solid([5, 10, 17, 20, 16, 12, 1, 5, 9, 10])
+  route = medial_axis(polygon, 100).route(at(10, 4), at(13, 5), :shortest)
+  _ = thinned_inside(polygon, each(route.line, route.line.reversed()), 100)
+}
+
+fn expect_every_line_thinned(polygon: Polygon, edit rng: random.Rng) {
+  whole = medial_axis(polygon, accuracy: [0.002, 0.05, 0.6, 100.0][rng.below(4)])
+  axis = whole.pruned([0.0, 1.0, F64.infinity()][rng.below(3)])
+  var lines = axis.branches.map(branch => branch.line) + axis.lines()
+
+  // A route may start and end partway along a step.
+  points = whole.lines().flat_map(line => line.points)
+  for _ in 0..6 {
+    places = List.filled_by(2, _ => {
+      points[rng.below(points.size)].position + at(rng.float() - 0.5, rng.float() - 0.5)
+    })
+
+    lines.push(axis.route(places[0], places[1], :shortest).line)
+  }
+
+  for line in lines {
+    for tolerance in [0.0, 0.1 * rng.float(), 2.0 * rng.float(), F64.infinity()] {
+      _ = thinned_inside(polygon, line, tolerance)
+    }
+  }
+}
+
+test "every line of any shape is thinned within the tolerance, and inside the shape" (seed: u32) {
+  var rng = random.new(seed)
+  polygon = if rng.below(5) == 0 {
+    shapes.treated(shapes.canals(edit rng), Treatment.all[rng.below(5)], edit rng)
+  } else {
+    shapes.generated(Family.all[rng.below(4)], Treatment.all[rng.below(5)], seed)
+  }
+
+  expect_every_line_thinned(polygon, edit rng)
 }

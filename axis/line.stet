@@ -153,6 +153,7 @@ pub fn Line.reversed(self) -> Line {
 
 // Returns some of the line's own points, in order, and always its first and last. Each point that's
 // dropped is within the tolerance of the step that replaces it, in position and in half-width.
+// However large the tolerance is, the result stays inside the shape and skips no island.
 pub fn Line.thinned(self, tolerance: F64) -> List<AxisPoint> fails ThinningProblem {
   if not (tolerance >= 0.0) { fail :invalid_tolerance(tolerance) }
 

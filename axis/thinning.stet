@@ -1,7 +1,7 @@
 // Chooses which of a line's points to keep when it's thinned.
 
 import ../shape/plane { Point, distance }
-import ./line { AxisPoint, Line }
+import ./line { Line, Sides }
 
 pub type ThinningProblem =
   // The tolerance is negative, or isn't a number.
@@ -18,6 +18,9 @@ ThinningProblem is Shown {
 // The search for a step's end stops once what's in doubt is under one part in this many of the
 // step. That bounds how often each point is looked at, however long the line is.
 const search_parts = 64
+
+// A step keeps within this share of each half-width, so that rounding can't put it on the border.
+const usable_share = 0.999
 
 // Returns the indexes of the points to keep.
 internal fn points_to_keep(line: Line, tolerance: F64) -> List<Size> {
@@ -61,18 +64,40 @@ fn end_of_step(line: Line, from: Size, tolerance: F64) -> Size {
 }
 
 // Says whether one step can take the place of the line between two of its points.
+//
+// The step mustn't cross land, or skip an island. So it has to pass through each dropped point's
+// disc, and be on open water from each disc to the next.
 fn can_replace(line: Line, from: Size, to: Size, tolerance: F64) -> Bool {
   (start, end) = (line.points[from], line.points[to])
+  length = distance(start.position, end.position)
+
+  // The ends' discs aren't relied on, since a route's may be too large by as much as the accuracy.
+  var behind = Crossing { along: 0.0, room: 0.0 }
   for at in from + 1..to {
     point = line.points[at]
-    nearest = start.toward(end, nearest_share(start.position, end.position, point.position))
+    share = nearest_share(start.position, end.position, point.position)
+    nearest = start.toward(end, share)
     offset = distance(point.position, nearest.position)
     if not (offset <= tolerance and (point.half_width - nearest.half_width).abs() <= tolerance) {
       return false
     }
+
+    here = Crossing { along: share * length, room: usable_share * point.half_width - offset }
+    if not (here.room > 0.0 and is_open(behind, here, line.sides[at - 1])) { return false }
+    behind = here
   }
 
-  true
+  is_open(behind, Crossing { along: length, room: 0.0 }, line.sides[to - 1])
+}
+
+// Where a step passes nearest to a point of the line, and how far that is inside the point's disc.
+type Crossing { along: F64, room: F64 }
+
+// Says that there's surely no land between two neighboring points' crossings. Between two edges,
+// the discs sweep out a convex region. A corner may jut in between them, unless the rooms overlap.
+fn is_open(a: Crossing, b: Crossing, sides: Sides) -> Bool {
+  (a.along - b.along).abs() < a.room + b.room
+    or (sides.left is :edge(_) and sides.right is :edge(_))
 }
 
 // Returns what share of the way along a step its nearest spot to a place is.
