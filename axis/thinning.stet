@@ -17,7 +17,7 @@ ThinningProblem is Shown {
 
 // The search for a step's end stops once what's in doubt is under one part in this many of the
 // step. That bounds how often each point is looked at, however long the line is.
-const search_parts = 64
+const search_parts = 16
 
 // A step keeps within this share of each half-width, so that rounding can't put it on the border.
 const usable_share = 0.999
@@ -66,7 +66,8 @@ fn end_of_step(line: Line, from: Size, tolerance: F64) -> Size {
 // Says whether one step can take the place of the line between two of its points.
 //
 // The step mustn't cross land, or skip an island. So it has to pass through each dropped point's
-// disc, and be on open water from each disc to the next.
+// disc, and be on open water from each disc to the next. Between two edges that's certain, since
+// the discs sweep out a convex region. But a corner may jut in, unless the two crossings overlap.
 fn can_replace(line: Line, from: Size, to: Size, tolerance: F64) -> Bool {
   (start, end) = (line.points[from], line.points[to])
   length = distance(start.position, end.position)
@@ -83,22 +84,22 @@ fn can_replace(line: Line, from: Size, to: Size, tolerance: F64) -> Bool {
     }
 
     here = Crossing { along: share * length, room: usable_share * point.half_width - offset }
-    if not (here.room > 0.0 and is_open(behind, here, line.sides[at - 1])) { return false }
+    if not (here.room > 0.0) { return false }
+    if not behind.overlaps(here) and has_corner(line.sides[at - 1]) { return false }
     behind = here
   }
 
-  is_open(behind, Crossing { along: length, room: 0.0 }, line.sides[to - 1])
+  behind.overlaps(Crossing { along: length, room: 0.0 }) or not has_corner(line.sides[to - 1])
 }
 
 // Where a step passes nearest to a point of the line, and how far that is inside the point's disc.
 type Crossing { along: F64, room: F64 }
 
-// Says that there's surely no land between two neighboring points' crossings. Between two edges,
-// the discs sweep out a convex region. A corner may jut in between them, unless the rooms overlap.
-fn is_open(a: Crossing, b: Crossing, sides: Sides) -> Bool {
-  (a.along - b.along).abs() < a.room + b.room
-    or (sides.left is :edge(_) and sides.right is :edge(_))
+fn Crossing.overlaps(self, other: Crossing) -> Bool {
+  (@along - other.along).abs() < @room + other.room
 }
+
+fn has_corner(sides: Sides) -> Bool { sides.left is :corner(_) or sides.right is :corner(_) }
 
 // Returns what share of the way along a step its nearest spot to a place is.
 fn nearest_share(start: Point, end: Point, place: Point) -> F64 {

@@ -1,7 +1,8 @@
 // Traces large and awkward polygons, and checks each graph as a whole, and how long it took.
-// It also times routes through each. An argument sets the number of points.
+// It also times routes through each, and the thinning of its lines. An argument sets the number of
+// points.
 
-import centerlines { Axis, Point, Polygon, RouteKind, medial_axis }
+import centerlines { Axis, AxisPoint, Point, Polygon, RouteKind, medial_axis }
 import math { tau }
 import random
 import unix { Process }
@@ -45,7 +46,8 @@ fn main() {
     }
   }
 
-  check_fine_routes()
+  check_fine_frame()
+  check_long_river()
   for shape in too_slow { Log.line("too slow: {shape}") }
   if not too_slow.is_empty() { panic("a shape took far longer than a coast of its size") }
 }
@@ -61,16 +63,18 @@ fn checked_ms(polygon: Polygon) -> Int {
   if axis.spine().loop_count != polygon.holes.size { panic("a hole has no loop") }
   check_some_widths(polygon, axis)
   check_routes(polygon, axis, tracing_ms: ms)
+  check_thinning(axis, tracing_ms: ms)
   ms
 }
 
 // At a fine accuracy, a few corners make a great many points, each of which was quick to trace.
-fn check_fine_routes() {
+fn check_fine_frame() {
   polygon = Polygon { outline: box(0.0, 0.0, 9.0, 9.0), holes: [box(4.0, 4.1, 5.0, 5.0)] }
   start = cpu_ms()
   axis = medial_axis(polygon, 1e-10)
   ms = cpu_ms() - start
   check_routes(polygon, axis, tracing_ms: ms)
+  check_thinning(axis, tracing_ms: ms)
   Log.line("fine frame: {ms} ms")
 }
 
@@ -98,6 +102,61 @@ fn check_routes(polygon: Polygon, axis: Axis, tracing_ms: Int) {
 
   Log.line("slowest route: {slowest_ms} ms")
   if slowest_ms >= tracing_ms { panic("a route took as long as the tracing") }
+}
+
+// Thins all of the whole axis's lines, and then the spine's, which are the longest.
+fn check_thinning(axis: Axis, tracing_ms: Int) {
+  var slowest_ms = 0
+  for lines in [axis.lines(), axis.spine().lines()] {
+    for tolerance in [0.0, 1e-9, 1e-6, 1e-3, 0.03, 0.3, 1.0, 30.0, F64.infinity()] {
+      start = cpu_ms()
+      thinned = lines.map(line => line.thinned(tolerance))
+      slowest_ms = max(slowest_ms, cpu_ms() - start)
+
+      for at, line in lines {
+        if thinned[at].first() != line.points.first() or thinned[at].last() != line.points.last() {
+          panic("a thinned line has lost an end")
+        }
+      }
+    }
+  }
+
+  Log.line("slowest thinning: {slowest_ms} ms")
+  if slowest_ms >= tracing_ms { panic("thinning took as long as the tracing") }
+}
+
+// A winding river of 100,000 points, with rough banks.
+fn check_long_river() {
+  outline = band(100_000, (x, side) => {
+    Point { x, y: 150.0 * (x / 220.0).sin() + (2.0 * side - 1.0) * (40.0 + 0.3 * (x * x).sin()) }
+  })
+
+  start = cpu_ms()
+  axis = medial_axis(Polygon { outline }, 1.0)
+  ms = cpu_ms() - start
+  check_thinning(axis, tracing_ms: ms)
+
+  line = axis.route(Point { x: 1000, y: -150 }, Point { x: 49_000, y: 50 }, :main_channel).line
+  thinned = line.thinned(1.0)
+  Log.line("long river: {ms} ms, and {line.points.size} points thinned to {thinned.size}")
+  if line.points.size <= 50_000 { panic("the river's route has too few points") }
+  if thinned.size > 2_000 { panic("the river's route isn't thin enough") }
+  check_dropped_points(line.points, thinned, tolerance: 1.0)
+}
+
+fn check_dropped_points(points: [AxisPoint], thinned: [AxisPoint], tolerance: F64) {
+  var next = 1
+  for point in points[1..points.size - 1] {
+    (start, end) = (thinned[next - 1], thinned[next])
+    span = end.position - start.position
+    share = ((point.position - start.position).dot(span) / span.dot(span)).clamp(0.0, 1.0)
+    offset = (start.position + span * share - point.position).length()
+    change = start.half_width + (end.half_width - start.half_width) * share - point.half_width
+    if not (max(offset, change.abs()) <= tolerance + 1e-9) { panic("a dropped point is too far") }
+    if point == end { next += 1 }
+  }
+
+  if next != thinned.size - 1 { panic("a thinned point is new, or out of order") }
 }
 
 // Unlike the time on a clock, this doesn't grow while other programs have the processor.
