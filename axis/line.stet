@@ -3,7 +3,7 @@
 import ../shape/plane { Disc, Point, distance }
 import ../shape/polygon { Side }
 import ./chains { Step }
-import ./thinning { ThinningProblem, points_to_keep }
+import ./thinning { ThinningProblem, is_thinning, points_to_keep }
 
 pub data AxisPoint { position: Point, half_width: F64 }
 
@@ -155,6 +155,23 @@ pub fn Line.reversed(self) -> Line {
 // dropped is within the tolerance of the step that replaces it, in position and in half-width.
 // However large the tolerance is, the result stays inside the shape and skips no island.
 pub fn Line.thinned(self, tolerance: F64) -> List<AxisPoint> fails ThinningProblem {
+  spec kept = points_to_keep(self, tolerance)
+
+  claim never panics
+  claim terminates
+  claim fails == not (tolerance >= 0.0)
+
+  // Lines that met still meet.
+  claim if succeeds {
+    result.size > 0
+      and identical(result[0], @start())
+      and identical(result[result.size - 1], @end())
+  }
+
+  claim if succeeds {
+    is_thinning(self, kept, tolerance) and identical(result, kept.map(at => @points[at]))
+  }
+
   if not (tolerance >= 0.0) { fail :invalid_tolerance(tolerance) }
 
   points_to_keep(self, tolerance).map(at => @points[at])

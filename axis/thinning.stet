@@ -1,7 +1,7 @@
 // Chooses which of a line's points to keep when it's thinned.
 
 import ../shape/plane { Point, distance }
-import ./line { Line, Sides }
+import ./line { AxisPoint, Line, Sides }
 
 pub type ThinningProblem =
   // The tolerance is negative, or isn't a number.
@@ -22,13 +22,45 @@ const search_parts = 16
 // A step keeps within this share of each half-width, so that rounding can't put it on the border.
 const usable_share = 0.999
 
+// Says that these indexes rise from the line's first point to its last, and that each step between
+// them is close to all of the points that it skips.
+internal spec fn is_thinning(line: Line, kept: [Size], tolerance: F64) -> Bool {
+  kept.size > 0
+    and kept[0] == 0
+    and kept[kept.size - 1] == line.points.size - 1
+    and every at in kept { at < line.points.size }
+    and every next in 1..kept.size { is_close_step(line, kept[next - 1], kept[next], tolerance) }
+}
+
+spec fn is_close_step(line: Line, from: Int, to: Int, tolerance: F64) -> Bool {
+  0 <= from < to < line.points.size and every at in from + 1..to {
+    is_close(line.points[at], line.points[from], line.points[to], tolerance)
+  }
+}
+
+spec fn is_close(point: AxisPoint, start: AxisPoint, end: AxisPoint, tolerance: F64) -> Bool {
+  share = nearest_share(start.position, end.position, point.position)
+  spot = start.toward(end, share)
+  0.0 <= share <= 1.0
+    and distance(point.position, spot.position) <= tolerance
+    and (point.half_width - spot.half_width).abs() <= tolerance
+}
+
 // Returns the indexes of the points to keep.
 internal fn points_to_keep(line: Line, tolerance: F64) -> List<Size> {
+  claim is_thinning(line, result, tolerance)
+
   last = line.sides.size
   if last > 0 and can_replace(line, 0, last, tolerance) { return [0, last] }
 
   var kept: List<Size> = [0], from = 0
   while from < last {
+    invariant kept.size > 0 and kept[0] == 0 and kept[kept.size - 1] == from and from <= last
+    invariant every at in kept { at <= last }
+    invariant every next in 1..kept.size {
+      is_close_step(line, kept[next - 1], kept[next], tolerance)
+    }
+
     decreases last - from
 
     from = end_of_step(line, from, tolerance)
@@ -43,10 +75,13 @@ fn end_of_step(line: Line, from: Size, tolerance: F64) -> Size {
   require from < line.sides.size
 
   claim from < result <= line.sides.size
+  claim is_close_step(line, from, result, tolerance)
 
   last = line.sides.size
   var reached = from + 1, too_far = min(from + 2, last)
   while reached < last and can_replace(line, from, too_far, tolerance) {
+    invariant is_close_step(line, from, reached, tolerance)
+    invariant reached < too_far or reached == last
     decreases last - reached
 
     reached = too_far
@@ -54,6 +89,7 @@ fn end_of_step(line: Line, from: Size, tolerance: F64) -> Size {
   }
 
   while too_far - reached > 1 + (reached - from) / search_parts {
+    invariant is_close_step(line, from, reached, tolerance)
     decreases too_far - reached
 
     middle = (reached + too_far) / 2
@@ -69,6 +105,10 @@ fn end_of_step(line: Line, from: Size, tolerance: F64) -> Size {
 // disc, and be on open water from each disc to the next. Between two edges that's certain, since
 // the discs sweep out a convex region. But a corner may jut in, unless the two crossings overlap.
 fn can_replace(line: Line, from: Size, to: Size, tolerance: F64) -> Bool {
+  require from < to < line.points.size
+
+  claim if result { is_close_step(line, from, to, tolerance) }
+
   (start, end) = (line.points[from], line.points[to])
   length = distance(start.position, end.position)
 
