@@ -56,7 +56,8 @@ internal fn points_to_keep(line: Line, tolerance: F64) -> List<Size> {
   var kept: List<Size> = [0], from = 0
   while from < last {
     invariant kept.size > 0 and kept[0] == 0 and kept[kept.size - 1] == from and from <= last
-    invariant every at in kept { at <= last }
+
+    // Each step so far is close to the points that it skips.
     invariant every next in 1..kept.size {
       is_close_step(line, kept[next - 1], kept[next], tolerance)
     }
