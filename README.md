@@ -39,6 +39,7 @@ longer program, which draws a lake and a letter as SVG.
 | `axis.route(from, to, kind)` | A `Route` between two places, as described below. |
 | `axis.unresolved_necks` | The necks whose half-width is less than the accuracy, narrowest first. |
 | `line.points` | A polyline, with a `position` and a `half_width` at each point. |
+| `line.thinned(tolerance)` | Fewer of those points, for a map, as described below. |
 | `line.sides` | For each step of the polyline, the nearest border on its `left` and `right`. |
 
 - **The polygon.** Rings may run either way, and may end with their first point. `medial_axis` fails
@@ -121,6 +122,48 @@ halfway at 50, 50
   narrowest point. It's `:place_not_finite(place)` for a bad place, and
   `:invalid_min_half_width(number)` for one that's negative or NaN.
 
+## Thinning
+Any line can be thinned to a tolerance, whether it's a branch's, a route's or one of `lines()`.
+
+```stet
+import local/centerlines { Point, Polygon, medial_axis }
+
+fn main() {
+  // A channel with a bend.
+  corners = [(0, 0), (100, 0), (100, 100), (80, 100), (80, 20), (0, 20)]
+  outline = corners.map(((x, y)) => Point { x: F64(x), y: F64(y) })
+  axis = medial_axis(Polygon { outline, holes: [] }, accuracy: 0.001)
+  route = axis.route(Point { x: 10, y: 10 }, Point { x: 90, y: 90 }, :main_channel)
+
+  points = route.line.thinned(tolerance: 0.5)
+  Console.print("{points.size} of {route.line.points.size} points")
+  for point in points {
+    Point { x, y } = point.position
+    Console.print("{x.to_fixed(1)}, {y.to_fixed(1)}: half-width {point.half_width.to_fixed(1)}")
+  }
+}
+```
+
+That prints:
+```
+5 of 67 points
+10.0, 10.0: half-width 10.0
+84.4, 10.5: half-width 10.5
+88.4, 12.0: half-width 11.6
+90.0, 19.7: half-width 10.0
+90.0, 90.0: half-width 10.0
+```
+
+- **The result** is a list of the line's own points, unchanged and in order, though not always the
+  fewest possible. The first and last always stay, so lines that met still meet. It has no sides,
+  since one step may pass many edges.
+- **The tolerance** is a distance, from 0 up. Each point that's dropped is within it of the step
+  that replaces it. Its half-width is also within it of that step's, at the step's nearest spot.
+  Half-widths change evenly along a step.
+- **The thinned line stays inside the shape,** and on the same side of every island. So where the
+  tolerance is near the half-width or more, it may keep more points than the tolerance needs.
+- **A `ThinningProblem`** is `:invalid_tolerance(number)`, for one that's negative or NaN.
+
 ## Limits
 - A place near a rough bank may join a narrow side branch, unless the axis is pruned first.
 - A place in a pruned-off arm may join the axis across land.
@@ -132,6 +175,9 @@ halfway at 50, 50
 - A thin strip or dead end isn't reported as a neck, since a neck has to widen both ways.
 - A corridor of even width is one neck, reported at one point. A route that goes only partway along
   the corridor lists it only if it reaches that point.
+- Thinning may drop a line's narrowest point, and a thinned step may pass nearer to a bank than its
+  half-width says. Take `narrowest` and `length` from the route.
+- Each line is thinned by itself, so two that run close together may then cross.
 
 A coastline of 100,000 points takes about 3 seconds and 200 MB. Spirals, circles and grilles of that
 size take about twice as long, and a field of 25,000 holes up to six times. Three kinds of shape are
@@ -143,6 +189,9 @@ known to slow down much more as they grow:
 A route through a shape of 100,000 points or 25,000 holes takes up to a quarter of a second. Each
 call looks at the whole axis, so it's quicker on a pruned one.
 
+Thinning all the lines of such a shape takes about a twentieth of a second. The time is in
+proportion to their points.
+
 ## How it works
 A disc rolls along the border, growing and shrinking to touch both sides, and the graph forks where
 it meets a third part (tracing/). What it meets first is decided exactly, with no tolerance or
@@ -153,6 +202,9 @@ may lie on it or just beyond it.
 
 For a route, the branches are cut at the two joins, and searched by length or by width. The main
 channel follows a maximum spanning tree of the widths, with ties going to the shortest route.
+
+Thinning walks along a line, and stretches each step about as far as the tolerance allows. A step
+also has to stay within the discs of the points that it replaces, which keeps it off the land.
 
 ## What's proved
 These hold for every `Axis` (axis/axis.stet, axis/chains.stet, axis/line.stet and proved.stet):
@@ -179,6 +231,13 @@ These hold for every call of `route` that ends without a panic (axis/axis.stet a
 - A place is refused just when it isn't finite. If both are finite, `min_half_width` is refused just
   when it's negative or NaN.
 - `at` gives none just when the distance isn't from 0 to `length`.
+
+These hold for every call of `thinned` (axis/line.stet and axis/thinning.stet):
+- It ends without a panic, and refuses a tolerance just when that's negative or NaN.
+- It gives some of the line's own points, unchanged and in order, with the first and the last.
+- Each point that's dropped is within the tolerance of one spot on the step that replaces it, in both
+  position and half-width, as floats work those out. The formulas for a spot and a distance, and
+  that this spot is the nearest, are only tested.
 
 The proofs start from the `Axis` that `medial_axis` returns, and none of them speaks of the polygon.
 
@@ -220,6 +279,13 @@ apart from rounding:
   the stretch that it avoids.
 - The length, the necks and what `at` gives are right, and `route` ends without a panic.
 
+Branches, joined lines and routes of generated shapes are thinned, at tolerances from 0 to infinity,
+and compared with a plain model to test that:
+- Each point that's dropped is within the tolerance at its step's nearest spot, apart from rounding.
+- No new step touches the border, other than at a tip, or passes an island on the other side.
+
+How few points are kept is only tested on examples.
+
 test/large.stet runs large shapes, and checks their areas, their loop counts and a sample of their
 half-widths, and that none takes 12 times as long as a coastline. It also checks that a route
-through each takes less time than tracing it did.
+through each, or thinning all of its lines, takes less time than tracing it did.
