@@ -37,3 +37,58 @@ NOTES.md has the rules.
   Decided: that stays.
 - **A hole that touches the outline at a point is refused,** though common map formats allow it.
   Decided: that stays.
+
+## 2027-01-08: second independent review, after routes and thinning
+Tried, through a program that imports the package:
+- About 55,000 polygons, whole and pruned, against a separate model of joins, routes, necks and
+  thinning: pixel outlines, stars, rings, near ties and map coordinates. That's 880,000 routes, and
+  5 million lines thinned at tolerances from 0 to infinity. Only bug 3 turned up. No thinned line
+  crossed land or itself, or skipped an island, and nothing panicked.
+- About 3,000 shapes made of arcs, at scales from 1e-95 to 1e95, for their widths, areas and loops.
+- About 55 kinds of large shape, at several sizes. Wherever they were timed, routes and thinning
+  took less time than tracing, even for a few corners at the finest accuracy.
+- README.md's three examples, spines with known answers, and the gaps named for routes and thinning.
+- Each sentence that README.md calls proved. The claims permit a route that's always one point, or
+  always too narrow, and a thinning that drops nothing. README.md now says so.
+
+### Bugs, worst first
+Below, box(a, b, c, d) is the ring (a, b), (c, b), (c, d), (a, d). Times are processor time.
+
+1. **A straight row of small holes in open water takes minutes,** as for the piles of a pier.
+   - Input: for n holes, the outline box(0, 0, 4n + 4, 4n), and the holes box(4i + 3, 2n, 4i + 4,
+     2n + 1) for i from 0 to n - 1, at an accuracy of 0.01.
+   - Right: a few seconds. It's none of the three kinds of shape that may stay slow. With each hole
+     moved up or down at random by at most 0.1, n = 10,000 takes under 4 seconds.
+   - Seen: 11 seconds for n = 2,500, 52 for 5,000 and 194 for 10,000. It's as slow when turned.
+     4,000 diamonds in a row take 92 seconds, 2,000 twelve-sided holes take 49, and 4,000 squares
+     along a gentle wave take 19.
+2. **A field of 25,000 holes takes 100 seconds if it has open water around it.**
+   - Input: the holes box(4i, 4j, 4i + 1, 4j + 1) for i and j from 0 to 157, in the outline
+     box(-632, -632, 1264, 1264), at an accuracy of 0.01.
+   - Right: about 18 seconds at most. README.md gives a field of 25,000 holes up to six times a
+     coastline's 3 seconds, and the same holes in box(-2, -2, 634, 634) take 7.
+   - Seen: 101 seconds. In the same proportions, 2,500 holes take 3 seconds and 10,000 take 26.
+3. **A route to an unresolved neck's own position may not list that neck.** This one is small.
+   - Input: the outline (-6, -8), (0, 0), (12, -9), (15, -5), (-5, 10), (-2, 14), (-6, 17), (-9, 13),
+     (-13, 16), (-16, 12), (-4, 3), (-10, -5), at an accuracy of 3. Ask for either kind of route
+     from (-6, -8) to `axis.unresolved_necks[0].position`, which is (-2.5, 5.000000000000002).
+   - Right: the route lists that neck. The place is the very point where it's reported, and joins
+     that are only rounding apart are the same.
+   - Seen: the route ends at (-2.499999999999999, 5.000000000000001), and lists no necks. That
+     happened for 9 of 1,143 necks in slanted corridors with whole coordinates.
+
+### For the owner to decide
+Each is a gap that README.md or NOTES.md names.
+- **A boat that exactly fits may be refused.** The outline (-16, -12), (0, 0), (36, -48), (44, -42),
+  (-10, 30), (-18, 24), (-6, 8), (-22, -4) has a channel exactly 10 wide. A route from (22, -21) to
+  (-11, 23) with a least half-width of 5 fails, at 4.999999999999998. NOTES.md allows that, but
+  README.md only says that an equal half-width is enough. It was rare, and only in slanted channels.
+- **Near a rough bank, a boat is nearly always refused on the whole axis.** On the ticket's river,
+  which is over 60 wide, a least half-width of 20 failed for 98 of 100 places just off the bank.
+  Pruned at 1% of the area, it failed for none.
+- **A place in a pruned-off arm joins across land, and nothing in the route says so.** Take (0, 0),
+  (200, 0), (200, 40), (54, 40), (54, 44), (150, 44), (150, 48), (50, 48), (50, 40), (0, 40). From
+  (140, 46) to (180, 20) is 241 on the whole axis, and 40 on the spine.
+
+Thinning's gaps did no harm here. No two thinned lines crossed in 40,000 small shapes, and a neck of
+half-width 0.1 in a channel of half-width 10 still showed as 0.14 at a tolerance of 3.
