@@ -207,6 +207,9 @@ Thinning walks along a line, and stretches each step about as far as the toleran
 also has to stay within the discs of the points that it replaces, which keeps it off the land.
 
 ## What's proved
+The proofs start from the `Axis` that `medial_axis` returns, and none of them speaks of the polygon.
+So it's only tested that lines stay inside the shape, and that their half-widths are right.
+
 These hold for every `Axis` (axis/axis.stet, axis/chains.stet, axis/line.stet and proved.stet):
 - However it's pruned, the graph is in one piece, and each branch's line starts and ends exactly at
   its two nodes.
@@ -223,23 +226,27 @@ These hold for every `Axis` (axis/axis.stet, axis/chains.stet, axis/line.stet an
 - `pruned`, `spine` and `lines` can't panic, unless `min_area` is NaN.
 
 These hold for every call of `route` that ends without a panic (axis/axis.stet and axis/route.stet):
-- The route starts at the join that was found for `from`. Unless it's one point, it ends at the one
-  for `to`. Finding the joins is only tested.
+- The route starts where `from` joins the axis, and ends where `to` does, unless it's one point.
 - Each of its steps lies along a step of that axis, with the same sides, swapped if it runs the
-  other way. A point within a step is worked out by a formula that's only tested.
+  other way.
 - `narrowest` is one of its points, and none is narrower.
 - A place is refused just when it isn't finite. If both are finite, `min_half_width` is refused just
   when it's negative or NaN.
 - `at` gives none just when the distance isn't from 0 to `length`.
 
+It's only tested that the joins are the right ones, that a route is one point just when they're the
+same, that it's the shortest or the widest, and that it's found whenever a way is wide enough.
+
 These hold for every call of `thinned` (axis/line.stet and axis/thinning.stet):
 - It ends without a panic, and refuses a tolerance just when that's negative or NaN.
 - It gives some of the line's own points, unchanged and in order, with the first and the last.
-- Each point that's dropped is within the tolerance of one spot on the step that replaces it, in both
-  position and half-width, as floats work those out. The formulas for a spot and a distance, and
-  that this spot is the nearest, are only tested.
+- For each point that's dropped, the step that replaces it has a spot that's within the tolerance of
+  it, in both position and half-width, apart from rounding.
 
-The proofs start from the `Axis` that `medial_axis` returns, and none of them speaks of the polygon.
+It's only tested that this spot is the step's nearest, and that any points are dropped at all.
+
+The proofs for routes and thinning take two formulas as given, which are only tested: the one for a
+spot partway along a step, and the one for a distance.
 
 ## What's checked on every call
 The proofs rest on these, which aren't proved of a newly traced graph. `medial_axis` checks them,
