@@ -92,3 +92,61 @@ Each is a gap that README.md or NOTES.md names.
 
 Thinning's gaps did no harm here. No two thinned lines crossed in 40,000 small shapes, and a neck of
 half-width 0.1 in a channel of half-width 10 still showed as 0.14 at a tolerance of 3.
+
+## 2027-01-08: third independent review, of fonts, spines and rings of slots
+The code is the same as in the second review, whose bugs aren't repeated here.
+
+Tried, through a program that imports the package:
+- About 78,000 outlines of real letters from 22 fonts, as drawn, slanted and snapped to a grid, at
+  accuracies up to infinity. Separate checks found no wrong width, side, weight, area, loop count or
+  neck, and nothing panicked. The 406 that were refused weren't checked.
+- About 5,500 letters against copies that were turned, mirrored, reversed, moved to map coordinates
+  and had their edges divided. Routes on the whole axis agreed. Four spines didn't (see below), and
+  three lists of necks were one short at map coordinates. The one looked into was only rounding deep.
+- Pictures of about 250 spines: letters, and lakes and rivers with an island in various places.
+- 6,000 shapes of size 1 with edges or gaps as small as 5e-324. No wrong answer or panic showed.
+- About 110 kinds of large shape, such as pixel outlines, gears, viewsheds and towns.
+- The demo, and a JavaScript build, which gave the same digits as a native one on 162 shapes.
+  WebAssembly wasn't tried, since the engine here couldn't run the caller.
+
+### Bugs, worst first
+As before, box(a, b, c, d) is the ring (a, b), (c, b), (c, d), (a, d). Times are processor time.
+
+1. **A lake with an island can lose its river from the spine, and keep two small ditches instead.**
+   - Input: the outline (0, 0), (30, 0), (30, -30), (31, -30), (31, 0), (60, 0), (60, -30),
+     (61, -30), (61, 0), (100, 0), (100, 60), (76, 60), (76, 260), (75, 260), (75, 60), (0, 60),
+     with the hole box(49, 29, 51, 31), at an accuracy of 0.001. Ask for `spine()`.
+   - Right: the spine runs up the river, to (75.5, 259.5). README.md gives it the two largest limbs
+     beyond the loops. The river is 200 long, and the ditches are as wide and only 30 long. With the
+     river's mouth at x = 72 or 80 in place of 75, the spine does run to its end.
+   - Seen: the spine ends in the two ditches, at (30.5, -29.5) and (60.5, -29.5), and has none of
+     the river. Without the ditches it's just the loop, for a mouth at any whole x from 75 to 79.
+   - The small print on limbs and caps in NOTES.md does lead to this answer, so it may have to
+     change too. README.md says that a thin tail is lost to a corner only "without holes", and
+     a test says that "beside a loop, a thin tail counts for more than a large corner".
+2. **An even ring of slots, as on a dial, takes time that grows with nearly their square.** It only
+   hurts at the largest sizes.
+   - Input: a ring between regular 360-sided polygons about (0, 0), with corners 1,100 and 800 from
+     the center. For i from 0 to n - 1, a four-cornered hole runs from radius 900 to 1,000, between
+     the angles 2πi / n and 2π(i + 0.5) / n. The accuracy is 0.01.
+   - Right: about 18 seconds at most for n = 25,000, as README.md gives for that many holes. The
+     slots are even and there's an island in the middle, so it's none of the three slow kinds. With
+     each slot moved in or out at random by at most 0.1, it takes 11 seconds.
+   - Seen: 8 seconds for n = 6,250, 31 for 12,500, and 97 to 111 for 25,000.
+   - Also slow at 100,000 points, where a coastline takes 3 seconds: a star whose corners are 10 and
+     1,000 from its center by turns (44 seconds), and one island with a row of 25,000 even piers
+     facing open water (50).
+
+### For the owner to decide
+Each follows the rules in NOTES.md.
+- **The main channel wanders far for gains that are much finer than the accuracy.** Take
+  box(0, 0, 202, 202) with the holes box(10i + 2, 10j + 2, 10i + 10, 10j + 10) for i and j from 0 to
+  19, and go from (11, 101) to (191, 101) on its spine, at an accuracy of 0.01. That's 180, straight
+  along one canal. Turn it all by 10 degrees and round the corners to three decimals, as a map file
+  would. The main channel is then 619 long, to gain 0.0001 of half-width. Over 89 angles, the median
+  was 320 and the worst 759. Should widths within the accuracy count as equal?
+- **Dividing a straight edge can change the spine,** since a curve's length is taken as its chord's.
+  The arrow (0, -10), (100, -10), (100, -22), (122, 0), (100, 22), (100, 10), (0, 10) has a straight
+  spine that ends at (105.71, 0). With (111, -11) and (111, 11) added on its head's edges, the spine
+  turns up a barb to (100, 22). Most arrows that were tried take a barb either way. Two squat shapes
+  also had a spine of one point become a short line, once they were divided and turned.
