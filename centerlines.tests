@@ -120,6 +120,37 @@ test "beside a loop, a thin tail counts for more than a large corner" {
   expect medial_axis(framed, 0.01).spine().loop_count == 1
 }
 
+// A lake with an island, and a tail 1 wide on its north shore. These points go into its south one.
+fn lake_with_a_tail(x: F64, length: F64, south: [F64] = []) -> Polygon {
+  tail = shapes.ring([x + 1.0, 60, x + 1.0, 60.0 + length, x, 60.0 + length, x, 60])
+  outline = shapes.ring([0, 60, 0, 0]) + shapes.ring(south) + shapes.ring([100, 0, 100, 60]) + tail
+  Polygon { outline, holes: [box(49, 29, 51, 31)] }
+}
+
+test "a lake keeps its river, and only one of two ditches" {
+  ditches = [30.0, 0, 30, -30, 31, -30, 31, 0, 60, 0, 60, -30, 61, -30, 61, 0]
+  spine = medial_axis(lake_with_a_tail(x: 75, length: 200, south: ditches), 0.001).spine()
+  [ditch, river] = tips_of(spine).sorted_by(tip => tip.y) else panic("expected two tips")
+  expect spine.loop_count == 1 and is_at(river, 75.5, 259.5)
+  expect is_at(ditch, 30.5, -29.5) or is_at(ditch, 60.5, -29.5)
+}
+
+test "a lake keeps its river, wherever that opens on its shore" {
+  (x, length) = (F64(each(1..99)), each(50.0, 100.0, 200.0))
+  spine = medial_axis(lake_with_a_tail(x, length), 0.001).spine()
+  [tip] = tips_of(spine) else panic("expected one tip")
+  expect spine.loop_count == 1 and is_at(tip, x + 0.5, 59.5 + length)
+}
+
+test "a short inlet is only a bulge, wherever it opens on a lake's shore" {
+  spine = medial_axis(lake_with_a_tail(F64(each(1..99)), each(5.0, 10.0)), 0.001).spine()
+  expect spine.loop_count == 1 and tips_of(spine).is_empty()
+}
+
+test "with a hole too, the spine passes by a hair at the far end of a limb" {
+  expect_tips(Polygon { ..bar_with_a_hair(), holes: [box(49, 4, 51, 6)] }, [5, 5, 95, 5])
+}
+
 fn square_with_a_tail(bottom: F64, top: F64) -> Polygon {
   solid([0, 0, 10, 0, 10, bottom, 90, bottom, 90, top, 10, top, 10, 10, 0, 10])
 }
