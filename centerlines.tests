@@ -147,6 +147,56 @@ test "a short inlet is only a bulge, wherever it opens on a lake's shore" {
   expect spine.loop_count == 1 and tips_of(spine).is_empty()
 }
 
+// A lake whose corners are only bulges, with a tail of each of these areas and a short inlet, all
+// at random places. Returns it with the ends of the tails.
+fn lake_with_tails(areas: [F64], edit rng: random.Rng) -> (Polygon, List<Point>) {
+  length = 10.0 * F64(6 + rng.below(5))
+  lots = subdivided(Polygon { outline: box(0, 0, length, 60) }, 4).outline
+  var order = List.filled_by(lots.size, lot => lot)
+  rng.shuffle(edit order)
+
+  var outline = List<Point>(), ends = List.filled(areas.size, Point.zero())
+  for lot, start in lots {
+    outline.push(start)
+    tail = order[lot]
+    if tail > areas.size { continue }
+
+    width = (areas.get(tail) else 40.0) / (40.0 + 200.0 * rng.float())
+    depth = if tail < areas.size { areas[tail] / width } else { 5.0 }
+    along = plane.unit(lots[(lot + 1) % lots.size] - start)
+    (across, out) = (along * width, -along.perpendicular())
+
+    // One in four is at the start of its lot, which may put it in the very corner.
+    foot = start + along * F64(min(rng.below(4), 1)) * 10.0 * rng.float()
+    outline.extend([foot, foot + out * depth, foot + out * depth + across, foot + across])
+    if tail < areas.size {
+      ends[tail] = foot + out * (depth - width / 2.0) + across / 2.0
+    }
+  }
+
+  island = box(-1, -1, 1, 1).map(point => point + Point { x: length / 2.0, y: 30 })
+  (Polygon { outline, holes: [island] }, ends)
+}
+
+// Knows nothing of limbs or caps.
+test "a lake's spine ends in its two largest tails, wherever they open" (seed: u32) {
+  var rng = random.new(seed)
+  areas = [160.0, 120.0, 90.0, 30.0, 10.0]
+  (lake, ends) = lake_with_tails(areas[..rng.below(6)], edit rng)
+  tips = ends.first_items(2).flat_map(end => [end.x, end.y].list())
+  expect_tips(subdivided(lake, each(1, 3)), tips, angle: each(0.0, 7.0 * rng.float()))
+}
+
+test "a lake keeps a river in the corner beside the cove that its island is in" (seed: u32) {
+  var rng = random.new(seed)
+  (south, north) = (1.0 + 25.0 * rng.float(), 1.0 + 57.0 * rng.float())
+  outline = shapes.ring([0, 60, 0, 0, south, 0, south, -50, south + 1.0, -50, south + 1.0, 0])
+    + shapes.ring([28, 0, 28, -4, 32, -4, 32, 0, 60, 0, 60, 60])
+    + shapes.ring([north + 1.0, 60, north + 1.0, 560, north, 560, north, 60])
+  lake = Polygon { outline, holes: [box(29.9, -3.1, 30.1, -2.9)] }
+  expect_tips(lake, [south + 0.5, -49.5, north + 0.5, 559.5])
+}
+
 test "with a hole too, the spine passes by a hair at the far end of a limb" {
   expect_tips(Polygon { ..bar_with_a_hair(), holes: [box(49, 4, 51, 6)] }, [5, 5, 95, 5])
 }
