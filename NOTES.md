@@ -32,6 +32,8 @@
     or in half-width, apart from rounding.
 18. At any tolerance, a thinned line stays inside the polygon, and passes each hole on the same side
     as the line did. So thinning never breaks a loop.
+19. A corner that's left off the spine as a mere bulge beside a loop never takes a long tail with it.
+20. The spine has every loop, and at most two tips.
 
 ## Other rules
 - A neck is unresolved when its half-width is less than the accuracy. It's reported, and the graph
@@ -48,11 +50,15 @@
 - With holes, the spine is every loop, what joins them, and the two largest limbs beyond them. So a
   tributary that joins beside or between islands takes the place of an end that's smaller than it,
   and the spine then stops at the last island.
-- Where the loops lie off to one side, as in a cove, the second limb starts on the first, at the last
-  fork where it outweighs the way back to the loops. The first limb's cap starts no earlier.
+- With holes, a limb counts only for the area beyond its mouth. That's where the way along it, plus
+  the width there, is least, so a corner that leads to a tail adds nothing to it.
+- With holes, what comes before a limb's mouth is only a bulge, and so is all of a limb whose cap
+  starts no later. Each way that a bulge passes by starts a limb of its own, whose cap may start
+  back in the bulge. The spine enters a bulge only to reach such a limb, or the mouth.
+- Where the loops lie off to one side, as in a cove, the second limb may grow from the first, by a
+  way that outweighs the way back to the loops. The first limb's cap starts no earlier.
 - The spine ends at the last major fork in a limb's cap, which is the part that's no longer than
-  the shape is wide there. In a shape with holes, a limb that's all cap is never part of the spine.
-  A curve's length is taken as that of its chord.
+  the shape is wide there. A curve's length is taken as that of its chord.
 - A fork in a cap is major if the limb passes by a branch there that's at least half as heavy as any
   other that it passes by in the cap.
 - A corner gets a branch however slight it is, even one that only rounding made. Such a branch

@@ -57,7 +57,8 @@ longer program, which draws a lake and a letter as SVG.
 - **The spine** of a shape without holes is one line, which takes the ways with the most area at
   every fork. It runs into a sharp tip, and stops short of a blunt end. For a square or a circle,
   it's just the center. With holes, it's every loop, what joins them, and the two largest limbs
-  beyond them.
+  beyond them. A corner or a shallow bay beside a loop is only a bulge, and no limb. A long tail that
+  opens there counts for its own area, as it does anywhere else on the shore.
 
 ## Routes
 Any axis, whole or pruned, gives a route from one place to another, using only what it still has.
@@ -275,6 +276,7 @@ this:
   runs through does it pass by more area than it takes.
 - A bar with hairs has the same tips however it's turned or its edges are divided.
 - A river's spine keeps two large ends, wherever the islands are.
+- The spine of a lake with an island ends in its two largest tails, wherever they open.
 - Turning a shape doesn't change its necks.
 
 Routes through generated shapes, whole and pruned, are compared with a plain model to test that,

@@ -20,16 +20,26 @@ internal data Extent {
 }
 
 // Its nodes are the skeleton's discs. Those in the middle of a strand have no exits.
-internal data Network { discs: List<Disc>, strands: List<Strand>, exits: List<List<Step>> }
+internal data Network {
+  discs: List<Disc>,
+  arcs: List<Extent>,
+  strands: List<Strand>,
+  exits: List<List<Step>>,
+}
 
 // A strand that's in no loop and joins no loops, pointing away from the middle of the shape.
 internal data Twig { step: Step, weight: F64 }
 
+// A place along a twig: how far it is from the twig's start, how wide the shape is there, and the
+// area that a cut there would take off.
+internal data Cut { distance: F64, width: F64, weight: F64 }
+
 internal fn Network.new(border: Border, skeleton: Skeleton) -> Network {
   Skeleton { discs, arcs } = skeleton
   chains = chains_of(discs.size, arcs.map(arc => Link { from: arc.from, to: arc.to }))
+  extents = arcs.map(arc => extent_of(border, discs, arc))
   strands = chains.map(chain => {
-    parts = chain.steps.map(step => extent_of(border, discs, arcs[step.link]).along(step))
+    parts = chain.steps.map(step => extents[step.link].along(step))
     extent = Extent {
       length: parts.sum(part => part.length),
       swept: parts.sum(part => part.swept),
@@ -41,7 +51,7 @@ internal fn Network.new(border: Border, skeleton: Skeleton) -> Network {
   })
 
   links = chains.map(chain => Link { from: chain.from, to: chain.to })
-  Network { discs, strands, exits: exits_of(discs.size, links) }
+  Network { discs, arcs: extents, strands, exits: exits_of(discs.size, links) }
 }
 
 // A chord can stand in for a parabola here, since what one side gains, the other loses.
@@ -113,5 +123,32 @@ internal fn Network.weight_at_end(self, twig: Twig) -> F64 {
   extent = @strands[twig.step.link].extent
   twig.weight - (extent.swept - extent.start_wedge - extent.end_wedge)
 }
+
+// Returns a cut at the start of each of the twig's arcs, in order.
+internal fn Network.cuts_along(self, twig: Twig) -> List<Cut> {
+  strand = @strands[twig.step.link]
+  steps = strand.chain.steps
+  onward = if twig.step.is_backward { steps.reversed().map(step => step.reversed()) } else { steps }
+
+  var swept_beyond = twig.weight + strand.extent.along(twig.step).start_wedge
+  var passed = 0.0, cuts = List<Cut>()
+  for step in onward {
+    arc = @arcs[step.link].along(step)
+    cuts.push(Cut {
+      distance: passed,
+      width: @width_at(step.from),
+      weight: swept_beyond - arc.start_wedge,
+    })
+
+    passed += arc.length
+    swept_beyond -= arc.swept
+  }
+
+  cuts
+}
+
+internal fn Network.width_at(self, node: Size) -> F64 { 2.0 * @discs[node].radius }
+
+internal fn Network.length_of(self, twig: Twig) -> F64 { @strands[twig.step.link].extent.length }
 
 fn is_lighter(a: Twig, b: Twig) -> Bool { a.weight < b.weight }

@@ -12,6 +12,9 @@ type Growth { network: read Network, twigs_at: List<List<Twig>>, rounding: F64 }
 // `cap_start` on are its cap: the part that's no longer than the shape is wide where it begins.
 type Limb { twigs: List<Twig>, cap_start: Size }
 
+// Beside a loop, a limb counts only for the area beyond its mouth, which is on the twig `mouth`.
+type Tail { limb: Limb, mouth: Size, weight: F64 }
+
 // `twigs` are the network's own, heaviest first. Lengths within `rounding` count as equal.
 internal fn Spine.new(network: Network, twigs: [Twig], rounding: F64) -> Spine {
   var has_strand = List.filled(network.strands.size, true)
@@ -23,17 +26,24 @@ internal fn Spine.new(network: Network, twigs: [Twig], rounding: F64) -> Spine {
     growth.twigs_at[twig.step.from].push(twig)
   }
 
-  // Beside a loop, a limb that's all cap is only a bulge. With no loops, area alone decides.
-  has_loops = twigs.size < network.strands.size
-  var limbs = twigs.filter(twig => is_in_core[twig.step.from]).map(twig => growth.limb_from(twig))
-  if has_loops { limbs.retain(limb => limb.cap_start > 0) }
-  limbs.truncate(2)
-  if has_loops and limbs.first() is some(largest) and growth.split(largest) is some(pair) {
-    limbs = pair
+  // With no loops, area alone decides.
+  starts = twigs.filter(twig => is_in_core[twig.step.from])
+  limbs = if twigs.size < network.strands.size {
+    growth.limbs_beside_loops(starts)
+  } else {
+    starts.first_items(2).map(twig => growth.limb_from(twig))
   }
 
+  // A limb needn't start at the core, so this takes the whole way back from its tip.
+  var leads_to_a_tip = List.filled(is_in_core.size, false)
   for limb in limbs {
-    for twig in limb.twigs { has_strand[twig.step.link] = true }
+    leads_to_a_tip[limb.twigs[limb.twigs.size - 1].step.to] = true
+  }
+
+  for twig in reverse twigs {
+    if not leads_to_a_tip[twig.step.to] { continue }
+    has_strand[twig.step.link] = true
+    leads_to_a_tip[twig.step.from] = true
   }
 
   overhangs = limbs.flat_map(limb => growth.overhang(limb, has_strand))
@@ -42,37 +52,85 @@ internal fn Spine.new(network: Network, twigs: [Twig], rounding: F64) -> Spine {
   Spine { root: is_in_core.find(true) else panic("plucking leaves a core"), has_strand }
 }
 
-fn Growth.limb_from(self, first: Twig) -> Limb {
+// A cap that begins on the way to the first twig may go on for `reach` more.
+fn Growth.limb_from(self, first: Twig, reach: F64 = 0.0) -> Limb {
   var twigs: List<Twig> = [first]
   while @twigs_at[twigs[twigs.size - 1].step.to].first() is some(heaviest) { twigs.push(heaviest) }
 
   var cap_start = twigs.size, length = 0.0
   for at, twig in reverse twigs {
-    length += @network.strands[twig.step.link].extent.length
-    if length <= 2.0 * @network.discs[twig.step.from].radius + @rounding { cap_start = at }
+    length += @network.length_of(twig)
+    if length <= @network.width_at(twig.step.from) + @rounding { cap_start = at }
   }
 
-  Limb { twigs, cap_start }
+  Limb { twigs, cap_start: if length <= reach + @rounding { 0 } else { cap_start } }
 }
 
-// Loops in a cove or a tributary have only one limb to the rest of the shape. This splits that limb
-// at the last fork where it passes by one that outweighs the way back, and returns both.
-fn Growth.split(self, limb: Limb) -> List<Limb>? {
-  area = @network.area()
-  for fork in reverse 1..limb.twigs.size {
-    way_in = limb.twigs[fork - 1]
-    way_back = area - @network.weight_at_end(way_in)
-    for rival in @twigs_at[way_in.step.to][1..].filter(twig => twig.weight > way_back) {
-      other = @limb_from(rival)
+// Returns the limbs of the two largest tails.
+//
+// Loops in a cove or a tributary have only one limb to the rest of the shape. So the second may
+// start on the first, at a fork where that passes by a twig that outweighs the way back.
+fn Growth.limbs_beside_loops(self, starts: [Twig]) -> List<Limb> {
+  tails = @tails_among(starts)
+  largest = tails.first() else return []
 
-      // The spine may leave out a cap, so that mustn't start before the fork.
-      if other.cap_start > 0 {
-        return [Limb { ..limb, cap_start: max(limb.cap_start, fork) }, other]
-      }
-    }
+  area = @network.area()
+  var second = copy tails.get(1), cap_start = largest.limb.cap_start
+  for fork in largest.mouth + 1..largest.limb.twigs.size {
+    way_in = largest.limb.twigs[fork - 1]
+    way_back = area - @network.weight_at_end(way_in)
+    rivals = @twigs_at[way_in.step.to][1..].filter(twig => twig.weight > way_back)
+    other = @tails_among(rivals).first() else continue
+    if second is some(known) and known.weight > other.weight { continue }
+
+    // The spine may leave out a cap, so that mustn't start before the fork.
+    second = other
+    cap_start = max(largest.limb.cap_start, fork)
   }
 
-  none
+  first = Limb { ..largest.limb, cap_start }
+  if second is some(tail) { [first, tail.limb] } else { [first] }
+}
+
+// Returns the tails that these twigs lead to, heaviest first.
+//
+// What comes before a tail's mouth is only a bulge, and so is all of a limb whose cap starts that
+// early. Each twig that a bulge passes by starts a limb of its own.
+fn Growth.tails_among(self, starts: [Twig]) -> List<Tail> {
+  var waiting = starts.reversed().map(twig => (twig, 0.0)), tails = List<Tail>()
+  while waiting.pop() is some((first, first_reach)) {
+    tail = @tail_of(@limb_from(first, first_reach))
+    is_long = tail.limb.cap_start > tail.mouth
+    bulge = if is_long { tail.limb.twigs[..tail.mouth] } else { tail.limb.twigs[..] }
+
+    var reach = first_reach
+    for twig in bulge {
+      reach = max(reach, @network.width_at(twig.step.from)) - @network.length_of(twig)
+      for at, rival in @twigs_at[twig.step.to] {
+        if at > 0 { waiting.push((rival, reach)) }
+      }
+    }
+
+    if is_long { tails.push(tail) }
+  }
+
+  tails.sorted_by(tail => -tail.weight)
+}
+
+// A corner narrows by more than it advances, and a tail doesn't. So the mouth is where the way so
+// far, plus the width there, is least.
+fn Growth.tail_of(self, take limb: Limb) -> Tail {
+  var mouth = Size(0), weight = 0.0, least = F64.infinity(), passed = 0.0
+  for at, twig in limb.twigs {
+    for cut in @network.cuts_along(twig) {
+      total = passed + cut.distance + cut.width
+      if total <= least + @rounding { (mouth, weight, least) = (at, cut.weight, total) }
+    }
+
+    passed += @network.length_of(twig)
+  }
+
+  Tail { limb, mouth, weight }
 }
 
 // Returns the end of a limb that the spine leaves out, so as not to veer into one corner of a blunt

@@ -49,15 +49,20 @@ fn Survey.limb(self, first: Way) -> List<Way> {
   [first].list() + @limb(heaviest)
 }
 
-// Measures each curve by its chord.
-fn length_of(line: Line) -> F64 {
-  var length = 0.0, at = 0
-  for curve in line.sides.chunks_by(sides => sides) {
-    length += (line.points[at + curve.size].position - line.points[at].position).length()
-    at += curve.size
+// Takes a line apart wherever one of its sides changes.
+fn curves_of(line: Line) -> List<Line> {
+  var curves = List<Line>(), at = 0
+  for sides in line.sides.chunks_by(sides => sides) {
+    curves.push(Line { points: line.points[at..at + sides.size + 1], sides })
+    at += sides.size
   }
 
-  length
+  curves
+}
+
+// Measures each curve by its chord.
+fn length_of(line: Line) -> F64 {
+  curves_of(line).sum(curve => (curve.end().position - curve.start().position).length())
 }
 
 fn cap_start(limb: [Way]) -> Size {
@@ -69,37 +74,80 @@ fn cap_start(limb: [Way]) -> Size {
   limb.size
 }
 
-// The limbs that grow from this one, and are heavier than all that lies behind their forks.
-fn Survey.offshoots(self, limb: [Way]) -> List<List<Way>> {
-  var ways = List<Way>()
-  for way in limb {
-    (end, sides) = (way.line.end(), way.line.sides[way.line.sides.size - 1])
-    behind =
-      model.area(@polygon) - model.area_beyond(@polygon, end.position, sides.left, sides.right)
-    rivals = @ways_from[way.to].filter(rival => limb.all(own => own.branch != rival.branch))
-    ways.extend(rivals.filter(rival => @weight(rival) > behind))
+// A way from the core to a tip. Its mouth is on `ways[mouth]`, and has this much area beyond it.
+data Candidate { ways: List<Way>, mouth: Size, weight: F64 }
+
+// Follows the last of these ways to a tip. A cap may start at any fork from `origin` on.
+fn Survey.tails(self, start: [Way], origin: Size) -> List<Candidate> {
+  first = start.size - 1
+  ways = start[..first] + @limb(start[first])
+
+  var places = List<(F64, Size, Line)>(), passed = 0.0
+  for at in first..ways.size {
+    for curve in curves_of(ways[at].line) {
+      places.push((passed + 2.0 * curve.start().half_width, at, curve))
+      passed += length_of(curve)
+    }
   }
 
-  ways.map(way => @limb(way))
+  (_, mouth, line) = places.min_by(place => place.0) else panic("a limb has a curve")
+  is_long = origin + cap_start(ways[origin..]) > mouth
+
+  var tails = List<Candidate>()
+  if is_long {
+    tails.push(Candidate { ways, mouth, weight: @weight(Way { ..ways[mouth], line }) })
+  }
+
+  for fork in first + 1..(if is_long { mouth + 1 } else { ways.size }) {
+    for rival in @rivals(ways, fork) { tails.extend(@tails(ways[..fork] + [rival], origin)) }
+  }
+
+  tails
+}
+
+fn Survey.rivals(self, ways: [Way], fork: Size) -> List<Way> {
+  @ways_from[ways[fork].from].filter(rival => ways.all(own => own.branch != rival.branch))
+}
+
+// The tails that grow from this one, by a way that's heavier than all that lies behind its fork.
+fn Survey.offshoots(self, tail: Candidate) -> List<Candidate> {
+  var offshoots = List<Candidate>()
+  for fork in tail.mouth + 1..tail.ways.size {
+    line = tail.ways[fork - 1].line
+    (end, sides) = (line.end(), line.sides[line.sides.size - 1])
+    behind =
+      model.area(@polygon) - model.area_beyond(@polygon, end.position, sides.left, sides.right)
+    for rival in @rivals(tail.ways, fork).filter(rival => @weight(rival) > behind) {
+      offshoots.extend(@tails(tail.ways[..fork] + [rival], origin: fork))
+    }
+  }
+
+  offshoots
+}
+
+// Returns the spine's ways from the core to each of its ends, with their caps.
+fn Survey.limbs(self, core: [Size]) -> List<List<Way>> {
+  starts = core.flat_map(node => @ways_from[node]).filter(way => not core.has(way.to))
+  if @polygon.holes.is_empty() {
+    return starts.sorted_by(way => -@weight(way)).first_items(2).map(way => @limb(way))
+  }
+
+  tails = starts.flat_map(way => @tails([way], origin: 0))
+  candidates = tails + tails.flat_map(tail => @offshoots(tail))
+  candidates.sorted_by(tail => -tail.weight).first_items(2).map(tail => tail.ways)
 }
 
 // Returns the spine's nodes, in order of their numbers.
 fn Survey.spine(self) -> List<Size> {
   core = @core()
-  starts = core.flat_map(node => @ways_from[node]).filter(way => not core.has(way.to))
-  all = starts.sorted_by(way => -@weight(way)).map(way => @limb(way))
-  long = all.filter(limb => cap_start(limb) > 0)
-  offshoots = long.flat_map(limb => @offshoots(limb)).filter(limb => cap_start(limb) > 0)
-  candidates = if @polygon.holes.is_empty() { all } else { long + offshoots }
-  ranked = candidates.sorted_by(limb => -@weight(limb[0]))
-  limbs = ranked.first_items(2)
+  limbs = @limbs(core)
   taken = limbs.flat_map(limb => limb.map(way => way.branch))
 
   var nodes = core
   for limb in limbs {
     passed_by = limb.map(way => @ways_from[way.from].filter(rival => not taken.has(rival.branch)))
-    last_start = limb.find_last_where(way => limbs.any(other => other[0].from == way.from)) else 0
-    cap = max(cap_start(limb), last_start)
+    shared = limb.count(way => taken.count(branch => branch == way.branch) > 1)
+    cap = max(cap_start(limb), shared)
     in_cap = passed_by[cap..].flat_map(rivals => rivals)
 
     var end = limb.size
@@ -112,7 +160,7 @@ fn Survey.spine(self) -> List<Size> {
     nodes.extend(limb[..end].map(way => way.to))
   }
 
-  nodes.sorted()
+  Set.of(nodes).keys().sorted()
 }
 
 // Fills in the holes, and puts a speck of an island next to a tip.
@@ -214,7 +262,7 @@ fn last_major_fork(passed_by: [List<F64>]) -> Int {
     twigs_at.push([onward].list() + rivals)
   }
 
-  network = Network { discs: [], strands: [], exits: [] }
+  network = Network { discs: [], arcs: [], strands: [], exits: [] }
   limb = Limb { twigs: twigs_at.map(twigs => twigs[0]), cap_start: 0 }
   growth = Growth { network, twigs_at, rounding: 0.0 }
   passed_by.size - growth.overhang(limb, is_taken: [true, false]).size
