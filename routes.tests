@@ -178,6 +178,20 @@ test "a route lists the necks that it passes, in order" {
   expect is_at(notched_strip().route(at(4, 4), at(56, 4), kind).narrowest.position, 40, 0.3)
 }
 
+test "a route to a neck's own position lists that neck" {
+  outline = ring([-6, -8, 0, 0, 12, -9, 15, -5, -5, 10, -2, 14, -6, 17, -9, 13, -13, 16, -16, 12])
+    + ring([-4, 3, -10, -5])
+  axis = medial_axis(Polygon { outline }, 3.0)
+  [neck] = axis.unresolved_necks else panic("expected one neck")
+  expect is_at(neck.position, -2.5, 5)
+
+  (corner, kind) = (at(-6, -8), each(RouteKind.all))
+  (from, to) =
+    each((corner, neck.position), (neck.position, corner), (neck.position, neck.position))
+  expect axis.route(from, to, kind).unresolved_necks == [neck]
+  expect axis.route(corner, at(-1.7, 4.4), kind).unresolved_necks.is_empty()
+}
+
 test "a route lists a corridor's neck only if it reaches the point where that's reported" {
   half = ring([-9, -3, -3, -3, -3, -0.1, -1, -0.1, 1, -0.1, 3, -0.1, 3, -3, 9, -3])
   axis = medial_axis(Polygon { outline: half + half.map(point => -point) }, 0.5)
