@@ -34,6 +34,7 @@
     as the line did. So thinning never breaks a loop.
 19. A corner that's left off the spine as a mere bulge beside a loop never takes a long tail with it.
 20. The spine has every loop, and at most two tips.
+21. A route lists every unresolved neck that lies on it, ends included, apart from rounding.
 
 ## Other rules
 - A neck is unresolved when its half-width is less than the accuracy. It's reported, and the graph

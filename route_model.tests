@@ -118,7 +118,7 @@ fn ends(route: Route) -> [AxisPoint; 2] {
 }
 
 // Rule 13, and what a route says of itself.
-fn expect_on_the_axis(route: Route, axis: Axis, plain: Model, noise: F64) {
+fn expect_on_the_axis(route: Route, plain: Model, noise: F64) {
   var unused = copy plain.reaches, passed = 0.0
   for reach in reaches_of(route.line.points, route.line.sides) {
     at = unused.find_where(other => other == reach or other == reach.reversed())
@@ -138,10 +138,25 @@ fn expect_on_the_axis(route: Route, axis: Axis, plain: Model, noise: F64) {
   expect route.length.is_near(passed, noise)
   expect route.line.points.has(route.narrowest)
   expect route.narrowest.half_width == narrowest(route.line.points)
+}
 
+// Returns which of a route's points is at this place. Its ends may be rounding away.
+fn point_number(route: Route, place: Point, rounding: F64) -> Size? {
   positions = route.line.points.map(point => point.position)
-  met = axis.unresolved_necks.filter(neck => positions.has(neck.position))
-  expect route.unresolved_necks == met.sorted_by(neck => positions.find(neck.position) else 0)
+  for end in [0, positions.size - 1] {
+    if (positions[end] - place).length() <= rounding { return end }
+  }
+
+  positions.find(place)
+}
+
+// Rule 21.
+fn expect_necks_listed(route: Route, axis: Axis, rounding: F64) {
+  met = axis.unresolved_necks.filter(
+    neck => point_number(route, neck.position, rounding) is not none
+  )
+  expect route.unresolved_necks
+    == met.sorted_by(neck => point_number(route, neck.position, rounding) else 0)
   for neck in axis.unresolved_necks {
     expect met.has(neck) or model.clearance(rules.steps_of(route.line), neck.position) > 0.0
   }
@@ -195,7 +210,11 @@ fn expect_routes_as_modeled(polygon: Polygon, edit rng: Rng) {
   expect rules.gap(to, end).is_near(rules.least_gap(axis, to), 1e-9 + noise)
 
   plain = Model.new(axis, [start, end], noise)
-  for route in [shortest, channel] { expect_on_the_axis(route, axis, plain, noise) }
+  for route in [shortest, channel] {
+    expect_on_the_axis(route, plain, noise)
+    expect_necks_listed(route, axis, rules.rounding(polygon))
+  }
+
   expect shortest.length.is_near(plain.least_length(start, end, 0.0), noise)
   expect_widest_between_any_two_points(channel, plain, noise)
   expect_only_wider_detours(channel, shortest, margin: rules.rounding(polygon) / 2.0)
@@ -218,7 +237,8 @@ fn expect_routes_as_modeled(polygon: Polygon, edit rng: Rng) {
 
       expect ends(boat) == [start, end] and narrowest(boat.line.points) >= least
       expect boat.length.is_near(least_length, noise)
-      expect_on_the_axis(boat, axis, plain, noise)
+      expect_on_the_axis(boat, plain, noise)
+      expect_necks_listed(boat, axis, rules.rounding(polygon))
       expect axis.route(from, to, :shortest, boat.narrowest.half_width) == boat
     }
   }
@@ -247,4 +267,33 @@ test "a route with no least half-width gets through gaps that are lost in roundi
       expect route.narrowest.half_width >= 0.0
     }
   }
+}
+
+// The places are the neck's own position, and others that are only rounding away from it.
+fn expect_routes_to_list_their_necks(polygon: Polygon, whole: Axis, edit rng: Rng) {
+  axis = whole.pruned([0.0, 1.0, F64.infinity()][rng.below(3)])
+  positions = axis.lines().flat_map(line => line.points.map(point => point.position))
+  for neck in axis.unresolved_necks.filter(neck => positions.has(neck.position)) {
+    slip = shapes.heading(7.0 * rng.float()) * rules.rounding(polygon) * F64(rng.below(3)) / 4.0
+    (here, there) = (neck.position + slip, any_place(polygon, whole, edit rng))
+    for (from, to) in [(here, there), (there, here), (here, here)] {
+      listed = axis.route(from, to, RouteKind.all[rng.below(2)]).unresolved_necks
+      expect listed.count(each => each == neck) == axis.unresolved_necks.count(each => each == neck)
+    }
+  }
+}
+
+test "a route that starts or ends at a neck lists it" (seed: u32) {
+  var rng = random.new(seed)
+  polygon = shapes.generated(each(Family.all), Treatment.all[rng.below(5)], seed)
+  expect_routes_to_list_their_necks(polygon, medial_axis(polygon, 3.0), edit rng)
+}
+
+test "a route that starts or ends at a neck lists it, however thin that is" (seed: u32) {
+  var rng = random.new(seed)
+  (gap, base) = (0.1.powi(rng.below(15)), 9.0 * 0.1.powi(rng.below(4)))
+  half = shapes.ring([-10, -10, -base, -10, 0, -gap, base, -10, 10, -10])
+  polygon =
+    shapes.turned_by(Polygon { outline: half + half.map(point => -point) }, 7.0 * rng.float())
+  expect_routes_to_list_their_necks(polygon, medial_axis(polygon, 3.0), edit rng)
 }
