@@ -108,7 +108,7 @@ halfway at 50, 50
 | `route.line` | One line, with its left and right as seen in the direction of travel. |
 | `route.length` | Its length along that line. |
 | `route.narrowest` | Its narrowest point, with a `position` and a `half_width`. |
-| `route.unresolved_necks` | The axis's unresolved necks that lie on it, in the order it meets them. They don't block it. |
+| `route.unresolved_necks` | The axis's unresolved necks that lie on it, ends included, in the order it meets them. They don't block it. |
 | `route.at(distance)` | The `position`, `half_width` and `sides` there, or none if the distance isn't from 0 to the length. A route of one point has no sides. |
 
 - **A place** is any point, in the shape or not. It joins the axis where its distance from the axis,
@@ -286,6 +286,7 @@ apart from rounding:
   when no way is wide enough, and then gives the main channel's narrowest point.
 - No way is wider between any two points of the main channel, and each of its detours is wider than
   the stretch that it avoids.
+- A route to or from a neck's position lists that neck, unless it's been pruned off.
 - The length, the necks and what `at` gives are right, and `route` ends without a panic.
 
 Branches, joined lines and routes of generated shapes are thinned, at tolerances from 0 to infinity,

@@ -185,7 +185,7 @@ pub fn Axis.route(self, from: Point, to: Point, kind: RouteKind, min_half_width:
     }
   }
 
-  route = Route.new(line, @unresolved_necks)
+  route = Route.new(line, @unresolved_necks, @rounding)
   if not (route.narrowest.half_width >= min_half_width) { fail :too_narrow(route.narrowest) }
   route
 }
@@ -255,7 +255,7 @@ spec fn Axis.join_of(self, place: Point) -> AxisPoint {
   if @branches.size == 0 {
     @nodes[0]
   } else {
-    Join.of(place, @branches, @rounding).point(@branches)
+    Join.of(place, @branches, @unresolved_necks, @rounding).point(@branches)
   }
 }
 

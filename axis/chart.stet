@@ -34,15 +34,16 @@ internal fn Chart.new(axis: Axis, from: Point, to: Point, rounding: F64) -> Char
   claim identical(result.branches, axis.branches)
   claim identical(
     result.nodes[result.start],
-    Join.of(from, axis.branches, rounding).point(axis.branches),
+    Join.of(from, axis.branches, axis.unresolved_necks, rounding).point(axis.branches),
   )
   claim identical(
     result.nodes[result.goal],
-    Join.of(to, axis.branches, rounding).point(axis.branches),
+    Join.of(to, axis.branches, axis.unresolved_necks, rounding).point(axis.branches),
   )
 
   (start, goal) = (axis.nodes.size, axis.nodes.size + 1)
-  (first, last) = (Join.of(from, axis.branches, rounding), Join.of(to, axis.branches, rounding))
+  first = Join.of(from, axis.branches, axis.unresolved_necks, rounding)
+  last = Join.of(to, axis.branches, axis.unresolved_necks, rounding)
   var joins = [(first, start), (last, goal)]
   if last.spot.is_before(first.spot) { joins.swap(0, 1) }
   spec nodes = axis.nodes + [first.point(axis.branches), last.point(axis.branches)]

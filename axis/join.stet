@@ -4,6 +4,7 @@ import ../shape/plane { Point, distance }
 import ../shape/polygon { max_scale }
 import ./axis { Branch }
 import ./line { AxisPoint, Line, Spot }
+import ./necks { Neck }
 
 internal data Join { branch: Size, spot: Spot }
 
@@ -11,10 +12,16 @@ internal data Join { branch: Size, spot: Spot }
 const horizon = 1e30 * max_scale
 
 // Returns where the distance from a finite place, less the half-width, is least.
-internal fn Join.of(place: Point, branches: [Branch], rounding: F64) -> Join {
+internal fn Join.of(place: Point, branches: [Branch], necks: [Neck], rounding: F64) -> Join {
   require not branches.is_empty()
 
   claim result.is_on(branches)
+
+  // A place at a neck has to join there, though the discs beside a thin one may tie with its own.
+  neck = necks.first_where(neck => distance(neck.position, place) <= rounding)
+  if neck is some(Neck { position, .. }) and Join.at(position, branches) is some(join) {
+    return join
+  }
 
   reach = place.max_abs_component()
   viewpoint = if reach > horizon { place * (horizon / reach) } else { place }
@@ -34,6 +41,18 @@ internal fn Join.of(place: Point, branches: [Branch], rounding: F64) -> Join {
   }
 
   best
+}
+
+// Returns none unless one of the branches has a point at just this position.
+fn Join.at(position: Point, branches: [Branch]) -> Join? {
+  claim if result is some(join) { join.is_on(branches) }
+
+  for branch, Branch { line, .. } in branches {
+    index = line.points.find_where(point => point.position == position) else continue
+    return Join { branch, spot: Spot.at(index) }
+  }
+
+  none
 }
 
 internal spec fn Join.is_on(self, branches: [Branch]) -> Bool {

@@ -5,9 +5,10 @@ import ../shape/polygon { Polygon }
 import ../shapes { Family, Treatment, box, generated, heading, solid, subdivided, turned_by }
 
 fn join_in(polygon: Polygon, place: Point, accuracy: F64 = 0.001) -> AxisPoint {
-  branches = medial_axis(polygon, accuracy).branches
-  Join { branch, spot } = Join.of(place, branches, rules.rounding(polygon))
-  branches[branch].line.point_at(spot)
+  axis = medial_axis(polygon, accuracy)
+  Join { branch, spot } =
+    Join.of(place, axis.branches, axis.unresolved_necks, rules.rounding(polygon))
+  axis.branches[branch].line.point_at(spot)
 }
 
 fn bar() -> Polygon { Polygon { outline: box(0, 0, 100, 10) } }

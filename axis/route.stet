@@ -45,12 +45,12 @@ RouteProblem is Shown {
   }
 }
 
-internal fn Route.new(take line: Line, necks: [Neck]) -> Route {
+internal fn Route.new(take line: Line, necks: [Neck], rounding: F64) -> Route {
   distances = line.distances()
   Route {
     length: distances[line.sides.size],
     narrowest: line.narrowest(),
-    unresolved_necks: necks_along(line, necks),
+    unresolved_necks: necks_along(line, necks, rounding),
     distances,
     line,
   }
@@ -76,9 +76,17 @@ pub fn Route.at(self, distance: F64) -> RoutePoint? {
   RoutePoint { position, half_width, sides: @line.sides.get(step) }
 }
 
-// Each neck is at one of the points of a branch's line, so it can be looked up exactly.
-fn necks_along(line: Line, necks: [Neck]) -> List<Neck> {
-  var waiting = necks.group_by(neck => key_of(neck.position)), met = List<Neck>()
+// Each neck is at one of the points of a branch's line, so it can be looked up exactly. But a route
+// may end just short of such a point, so a neck that's within `rounding` of an end is met there.
+fn necks_along(line: Line, necks: [Neck], rounding: F64) -> List<Neck> {
+  ends = [line.start().position, line.end().position]
+  var waiting = necks.group_by(neck => {
+    key_of(
+      ends.first_where(end => plane.distance(end, neck.position) <= rounding) else neck.position
+    )
+  })
+
+  var met = List<Neck>()
   for point in line.points {
     if waiting.swap_remove(key_of(point.position)) is some(here) { met.extend(here) }
   }

@@ -15,7 +15,7 @@ fn neck(x: F64, y: F64) -> Neck {
 // An L, with a step of no length at each end and at the bend.
 fn sample(necks: [Neck] = []) -> Route {
   points = [point(0, 0, 3), point(4, 0, 1), point(4, 2, 2)].flat_map(each => List.filled(2, each))
-  Route.new(Line { points, sides: List.filled_by(5, sides) }, necks)
+  Route.new(Line { points, sides: List.filled_by(5, sides) }, necks, rounding: 0.1)
 }
 
 expect sample().length == 6.0 and sample().narrowest == point(4, 0, 1)
@@ -37,7 +37,7 @@ test "there's nothing at a distance that isn't from 0 to the length" {
 }
 
 test "a route of one point has no length and no sides" {
-  route = Route.new(Line { points: [point(1, 2, 3)], sides: [] }, [neck(1, 2)])
+  route = Route.new(Line { points: [point(1, 2, 3)], sides: [] }, [neck(1, 2)], rounding: 0.0)
   expect route.length == 0.0 and route.unresolved_necks == [neck(1, 2)]
   expect route.at(0.0) == RoutePoint { position: Point { x: 1, y: 2 }, half_width: 3, sides: none }
   expect route.at(1e-300) is none
@@ -46,4 +46,9 @@ test "a route of one point has no length and no sides" {
 test "a route lists each neck that it meets once, in order" {
   route = sample([neck(4, 2), neck(9, 9), neck(-0.0, 0), neck(4, 0)])
   expect route.unresolved_necks == [neck(0, 0), neck(4, 0), neck(4, 2)]
+}
+
+test "a route lists a neck that's only rounding away from either end, and none that's farther" {
+  route = sample([neck(4, 2.09), neck(4, 2.11), neck(4, 0), neck(-0.11, 0), neck(-0.09, 0)])
+  expect route.unresolved_necks == [neck(-0.09, 0), neck(4, 0), neck(4, 2.09)]
 }
