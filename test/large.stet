@@ -53,7 +53,7 @@ fn main() {
 }
 
 // Checks a polygon's graph, and returns how long it took to trace.
-fn checked_ms(polygon: Polygon) -> Int {
+pub fn checked_ms(polygon: Polygon) -> Int {
   start = cpu_ms()
   axis = medial_axis(polygon, 0.01)
   ms = cpu_ms() - start
@@ -191,7 +191,7 @@ fn clearance(rings: [List<Point>], point: Point) -> F64 {
 fn polygon_of(shape: Shape, count: Size, seed: Int) -> Polygon {
   var rng = random.new(seed)
   outline = match shape {
-    :coast => round_ring(count, angle => coast_radius(angle) + rng.float())
+    :coast => coast(count, edit rng)
     :ellipse => round_ring(count, _ => 1000.0).map(point => Point { ..point, y: point.y / 3.0 })
     :circle => round_ring(count, _ => 1000.0)
     :chipped_circle => copy round_ring(count, _ => 1000.0)[1..]
@@ -216,6 +216,10 @@ fn polygon_of(shape: Shape, count: Size, seed: Int) -> Polygon {
   }
 
   Polygon { outline }
+}
+
+pub fn coast(count: Size, edit rng: random.Rng) -> List<Point> {
+  round_ring(count, angle => coast_radius(angle) + rng.float())
 }
 
 // Bays within bays.
@@ -283,7 +287,7 @@ fn any_way_round(polygon: Polygon, edit rng: random.Rng) -> Polygon {
   Polygon { outline: rings[0], holes: rings[1..] }
 }
 
-fn box(left: F64, bottom: F64, right: F64, top: F64) -> List<Point> {
+pub fn box(left: F64, bottom: F64, right: F64, top: F64) -> List<Point> {
   [(left, bottom), (right, bottom), (right, top), (left, top)].map(((x, y)) => Point { x, y })
 }
 
@@ -300,14 +304,14 @@ fn band(count: Size, point_at: fn(F64, F64) -> Point) -> List<Point> {
   out + List.filled_by(count / 2, i => point_at(F64(i), 1.0)).reversed()
 }
 
-fn round_ring(count: Size, radius: fn(F64) -> F64) -> List<Point> {
+pub fn round_ring(count: Size, radius: fn(F64) -> F64) -> List<Point> {
   List.filled_by(count, i => {
     angle = tau * F64(i) / F64(count)
     heading(angle) * radius(angle)
   })
 }
 
-fn heading(angle: F64) -> Point { Point { x: angle.cos(), y: angle.sin() } }
+pub fn heading(angle: F64) -> Point { Point { x: angle.cos(), y: angle.sin() } }
 
 fn ring_area(points: [Point]) -> F64 {
   var twice = 0.0
