@@ -23,10 +23,14 @@ type Shape =
   | square_spiral
   | any_spiral
   | any_chevrons
+  | any_row
+  | any_field
 
 // A shape that's drawn at random from a whole kind is tried with several seeds.
 table draws(shape: Shape) -> Int {
   :any_grille or :any_arcs or :any_spiral => 3
+  :any_row                                => 6
+  :any_field                              => 2
   else                                    => 1
 }
 
@@ -212,6 +216,8 @@ fn polygon_of(shape: Shape, count: Size, seed: Int) -> Polygon {
       angular_spiral(count, sides).map(point => Point { ..point, y: point.y / stretch })
     }
     :any_chevrons => return any_way_round(chevrons(count / 6), edit rng)
+    :any_row => return holes_in_open_water(count, rows: 1, edit rng)
+    :any_field => return holes_in_open_water(count, rows: 2 + rng.below(20), edit rng)
     :any_grille => return any_way_round(slots(count / 4), edit rng)
   }
 
@@ -242,6 +248,22 @@ fn islands(count: Size) -> Polygon {
 
   square = [(0.0, 0.0), (1.0, 0.0), (1.0, 1.0), (0.0, 1.0)]
   Polygon { outline: square.map(((x, y)) => Point { x, y } * F64(3 * across + 1)), holes }
+}
+
+// Even rows of regular holes, straight or waved, in a square or a round lake that's far wider.
+fn holes_in_open_water(count: Size, rows: Size, edit rng: random.Rng) -> Polygon {
+  hole = round_ring([3, 4, 4, 6, 12][rng.below(5)], _ => 1.0)
+  (facing, columns) = (heading(tau / 8.0 * F64(rng.below(3))), count / (hole.size * rows))
+  length = 4.0 * F64(columns)
+  (height, waves) = (length * [0.0, 1e-4, 1e-2][rng.below(3)], 5.0 * rng.float())
+  holes = List.filled_by(rows * columns, i => {
+    share = F64(i / rows) / F64(columns) - 0.5
+    y = 4.0 * F64(i % rows) + height * (tau * waves * share).sin()
+    hole.map(point => point.rotate(facing) + Point { x: length * share, y })
+  })
+
+  polygon = Polygon { outline: round_ring([4, 2_000][rng.below(2)], _ => length), holes }
+  if rng.below(3) == 0 { polygon } else { any_way_round(polygon, edit rng) }
 }
 
 // A square grille, with one row of long holes.
