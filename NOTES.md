@@ -64,7 +64,7 @@
   other that it passes by in the cap.
 - A corner gets a branch however slight it is, even one that only rounding made. Such a branch
   weighs next to nothing.
-- Rings that touch at a point are refused, and the two edges are named.
+- Rings that touch at a point are refused, and two edges that meet there are named.
 - The three kinds of shape that README.md lists as slow may stay slow.
 - The largest coordinate has to be between 1e-100 and 1e100, so that areas fit in a float.
 - An accuracy below 1e-12 of the largest coordinate is refused, since floats can't meet it. So is NaN.

@@ -180,17 +180,18 @@ That prints:
   half-width says. Take `narrowest` and `length` from the route.
 - Each line is thinned by itself, so two that run close together may then cross.
 
-A coastline of 100,000 points takes about 3 seconds and 200 MB. Spirals, circles and grilles of that
-size take about twice as long, and a field of 25,000 holes up to six times. Three kinds of shape are
-known to slow down much more as they grow:
-- Thousands of holes on one exact circle, with nothing in the middle: 7 seconds for 2,000.
-- A spiral that's also far longer than it's wide: 30 seconds for 1,000 turns, at 200 to 1.
-- Long slots of uneven lengths, side by side: a minute and 460 MB for 25,000.
+A coastline of 100,000 points takes 2 to 3 seconds and about 200 MB. Spirals, circles and grilles of
+that size take about twice as long. A row, a field or a dial of 25,000 holes takes up to six times,
+with or without open water around it, and so do a row of piers and a star with deep points. Three
+kinds of shape are known to slow down much more as they grow:
+- Thousands of holes on one exact circle, with nothing in the middle: 20 seconds for 12,500.
+- A spiral that's also far longer than it's wide: 20 seconds for 1,000 turns, at 200 to 1.
+- Long slots of uneven lengths, side by side: 15 to 30 seconds and 430 MB for 25,000.
 
 A route through a shape of 100,000 points or 25,000 holes takes up to a quarter of a second. Each
 call looks at the whole axis, so it's quicker on a pruned one.
 
-Thinning all the lines of such a shape takes about a twentieth of a second. The time is in
+Thinning all the lines of such a shape takes up to a tenth of a second. The time is in
 proportion to their points.
 
 ## How it works
@@ -298,4 +299,6 @@ How few points are kept is only tested on examples.
 
 test/large.stet runs large shapes, and checks their areas, their loop counts and a sample of their
 half-widths, and that none takes 12 times as long as a coastline. It also checks that a route
-through each, or thinning all of its lines, takes less time than tracing it did.
+through each, or thinning all of its lines, takes less time than tracing it did. test/open_water.stet does
+the same for a row, a field, a dial, a star and piers of up to 100,000 points, and allows each six
+times as long as a coastline of that size.

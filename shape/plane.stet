@@ -21,6 +21,12 @@ pub fn unit(vector: Point) -> Point {
 // Returns 1 if the path from a through b to c turns left, -1 if it turns right, and 0 if the three
 // are in line. The answer is exact.
 pub fn turn(a: Point, b: Point, c: Point) -> Int {
+  // Plain floats settle most turns. The bound covers their rounding, and any underflow.
+  (left, right) = ((b.x - a.x) * (c.y - a.y), (b.y - a.y) * (c.x - a.x))
+  if (left - right).abs() > 4.0 * F64.epsilon() * (left.abs() + right.abs()) + 1e-300 {
+    return if left > right { 1 } else { -1 }
+  }
+
   cross<Estimate>(a, b, c).sign() catch _ { cross<Exact>(a, b, c).sign() }
 }
 

@@ -3,11 +3,15 @@
 // Each group of sites is bounded by a capsule and not a box, since a capsule stays tight around a
 // stretch of a smooth border, whichever way it runs. But around an arc of a circle, a capsule
 // bulges into every disc that nearly fills that circle. So an arc is bounded by an annulus too.
+// And around a row of holes, it bulges into every large disc that rests on the row. So where the
+// capsule leaves a doubt, the group's convex hull is asked, which is slower.
 
 import ./border { Border, Run, relative_rounding }
+import ./convex { Convex }
 import ./plane { Disc, Point, Segment, distance, unit }
 
-// All the points within `radius` of a segment.
+// All the points within `radius` of a segment. A small annulus magnifies the rounding in its
+// capsule, so each capsule allows for its own.
 pub type Capsule { core: Segment, radius: F64 }
 
 // All the points whose distance from `center` is between `inner` and `outer`.
@@ -16,28 +20,40 @@ type Annulus { center: Point, inner: F64, outer: F64 }
 pub type Cluster {
   bounds: Capsule,
   annulus: Annulus? = none,
+  // A single site needs none, since its capsule's core is exact.
+  convex: Convex? = none,
   // All of the cluster's sites are in this run.
   pub readonly sites: Run,
   halves: (Size, Size)?,
 }
 
 // Each cluster comes after its halves, so the last one is the whole border.
-pub type SiteTree { clusters: List<Cluster> }
+pub type SiteTree { clusters: List<Cluster>, rounding: F64 }
+
+// The outline is kept apart, since a cluster with one of its edges and some holes would cover all
+// the water between them.
+pub fn SiteTree.new(border: Border) -> SiteTree {
+  var tree = SiteTree { clusters: [], rounding: border.rounding() }
+  outline = tree.add_rings(border, border.rings[..1])
+  if border.rings.size > 1 {
+    _ = tree.add_pair(outline, tree.add_rings(border, border.rings[1..]))
+  }
+
+  tree
+}
 
 // A run that bends may wind around others, which its capsule would swallow. So only slim stretches
 // keep their ring's order, and those are grouped by where they lie.
-pub fn SiteTree.new(border: Border) -> SiteTree {
-  var tree = SiteTree { clusters: [] }, stretches = List<Size>()
-  for ring in border.rings { tree.gather_slim(tree.add_run(border, ring), edit stretches) }
-  _ = tree.add_group(edit stretches)
-  tree
+fn SiteTree.add_rings(edit self, border: Border, rings: [Run]) -> Size {
+  var stretches = List<Size>()
+  for ring in rings { @gather_slim(@add_run(border, ring), edit stretches) }
+  @add_group(edit stretches)
 }
 
 // allow(may-not-terminate): Each call has half of the run.
 fn SiteTree.add_run(edit self, border: Border, sites: Run) -> Size {
   if sites.first == sites.last {
-    // A small annulus magnifies the rounding in its capsule, so each capsule allows for its own.
-    bounds = Capsule { core: border.sites[sites.first].segment, radius: border.rounding() }
+    bounds = Capsule { core: border.sites[sites.first].segment, radius: @rounding }
     return @add(Cluster { bounds, sites, halves: none })
   }
 
@@ -64,7 +80,7 @@ fn annulus_around(border: Border, run: Run, bounds: Capsule) -> Annulus? {
     outer = max(outer, distance(center, site.segment.end))
   }
 
-  is_thin = outer - inner < min(bounds.radius, inner) / 4.0
+  is_thin = outer - inner < min(2.0 * bounds.radius, inner) / 4.0
   if is_thin { Annulus { center, inner, outer } } else { none }
 }
 
@@ -79,7 +95,7 @@ fn circumcenter(a: Point, b: Point, c: Point) -> Point {
 // allow(may-not-terminate): A cluster comes after its halves.
 fn SiteTree.gather_slim(self, cluster: Size, edit stretches: List<Size>) {
   Cluster { bounds, halves, .. } = @clusters[cluster]
-  is_slim = 16.0 * bounds.radius < distance(bounds.core.start, bounds.core.end)
+  is_slim = 32.0 * bounds.radius < distance(bounds.core.start, bounds.core.end)
   if not is_slim and halves is some((first, second)) {
     for half in [first, second] { @gather_slim(half, edit stretches) }
   } else {
@@ -113,29 +129,57 @@ fn SiteTree.anchor(self, cluster: Size) -> Point {
 fn SiteTree.add_pair(edit self, first: Size, second: Size) -> Size {
   (a, b) = (@clusters[first], @clusters[second])
   sites = Run { first: min(a.sites.first, b.sites.first), last: max(a.sites.last, b.sites.last) }
-  @add(Cluster { bounds: around_both(a.bounds, b.bounds), sites, halves: (first, second) })
+  convex = Convex.around(a.corners() + b.corners())
+  bounds = capsule_around(convex.corners, @rounding)
+  @add(Cluster { bounds, convex, sites, halves: (first, second) })
 }
 
-fn SiteTree.add(edit self, cluster: Cluster) -> Size {
+fn SiteTree.add(edit self, take cluster: Cluster) -> Size {
   @clusters.push(cluster)
   @clusters.size - 1
 }
 
-fn around_both(a: Capsule, b: Capsule) -> Capsule {
-  ends = [a.core.start, a.core.end, b.core.start, b.core.end]
-  var core = a.core
-  for at, start in ends {
-    for end in ends[..at] {
-      if distance(start, end) > distance(core.start, core.end) { core = Segment { start, end } }
-    }
-  }
-
-  Capsule { core, radius: max(a.reach_from(core), b.reach_from(core)) }
+fn Cluster.corners(self) -> List<Point> {
+  if @convex is some(convex) { convex.corners } else { [@bounds.core.start, @bounds.core.end] }
 }
 
-// How far the capsule's farthest point is from a segment.
-fn Capsule.reach_from(self, segment: Segment) -> F64 {
-  max(segment.distance_to(@core.start), segment.distance_to(@core.end)) + @radius
+// An arc's hull isn't worth asking, since its annulus and its capsule are already close.
+fn Cluster.closer_bounds(self) -> read Convex? {
+  if @annulus is none { @convex } else { none }
+}
+
+// Its core runs down the middle of the corners, the long way, and is no longer than it has to be.
+fn capsule_around(corners: [Point], rounding: F64) -> Capsule {
+  origin = farthest(corners, from: corners[0])
+  heading = unit(farthest(corners, from: origin) - origin)
+
+  var right = 0.0, left = 0.0
+  for corner in corners {
+    aside = heading.cross(corner - origin)
+    (right, left) = (min(right, aside), max(left, aside))
+  }
+
+  var first = F64.infinity(), last = -F64.infinity()
+  for corner in corners {
+    (ahead, aside) = (heading.dot(corner - origin), heading.cross(corner - origin))
+    spare = ((left - aside) * (aside - right)).sqrt()
+    (first, last) = (min(first, ahead + spare), max(last, ahead - spare))
+  }
+
+  middle = origin + heading.perpendicular() * ((left + right) / 2.0)
+  core = Segment { start: middle + heading * first, end: middle + heading * last }
+
+  var radius = 0.0
+  for corner in corners { radius = max(radius, core.distance_to(corner)) }
+  Capsule { core, radius: radius + rounding }
+}
+
+fn farthest(corners: [Point], from: Point) -> Point {
+  corners.max_by(corner => (corner - from).length_squared()) else panic("a hull has a corner")
+}
+
+fn Capsule.holds(self, point: Point) -> Bool {
+  (@core.nearest_to(point) - point).length_squared() <= @radius * @radius
 }
 
 // Nothing that's in both the annulus and the capsule is nearer than this to the point. It measures
@@ -159,7 +203,7 @@ pub fn Hull.new(border: Border, first: Disc, second: Disc) -> Hull {
 }
 
 // Grows a disc a little, so that rounding can't hide a site that touches it.
-fn padded(border: Border, disc: Disc) -> Disc {
+pub fn padded(border: Border, disc: Disc) -> Disc {
   slack = border.rounding() + relative_rounding * disc.radius.abs()
   Disc { ..disc, radius: disc.radius + 4.0 * slack }
 }
@@ -173,26 +217,49 @@ pub fn Hull.of_segment(border: Border, segment: Segment) -> Hull {
 // true when it needn't be.
 pub fn Hull.may_touch(self, cluster: Cluster) -> Bool {
   capsule = cluster.bounds
+  if @flank_normals.any(normal => @is_apart(capsule, normal)) { return false }
+  if not capsule.holds(@ends[0].center) and @falls_short_of(cluster) { return false }
+
+  convex = cluster.closer_bounds() else return true
+  not @flank_normals.any(normal => @stops_before(convex.hindmost(normal).dot(normal), normal))
+}
+
+fn Hull.falls_short_of(self, cluster: Cluster) -> Bool {
+  capsule = cluster.bounds
   if cluster.annulus is some(annulus) {
-    if @ends.all(end => annulus.gap(capsule, end.center) > end.radius) { return false }
+    if @ends.all(end => annulus.gap(capsule, end.center) > end.radius) { return true }
   }
 
-  if @flank_normals.any(normal => @is_apart(capsule, normal)) { return false }
-  not @ends.any(end => @is_apart(capsule, unit(capsule.core.nearest_to(end.center) - end.center)))
+  @ends.any(end => @is_apart(capsule, unit(capsule.core.nearest_to(end.center) - end.center)))
 }
 
 fn Hull.is_apart(self, capsule: Capsule, direction: Point) -> Bool {
   nearest = min(capsule.core.start.dot(direction), capsule.core.end.dot(direction)) - capsule.radius
-  @ends.all(end => end.center.dot(direction) + end.radius < nearest)
+  @stops_before(nearest, direction)
+}
+
+fn Hull.stops_before(self, limit: F64, direction: Point) -> Bool {
+  @ends.all(end => end.center.dot(direction) + end.radius < limit)
+}
+
+// `contacts` are points of the disc. They only save time, for the clusters that are around them.
+pub fn Cluster.may_touch(self, disc: Disc, contacts: [Point; 2]) -> Bool {
+  if @gap(disc.center) > disc.radius { return false }
+  if contacts.any(contact => @bounds.holds(contact)) { return true }
+
+  convex = @closer_bounds() else return true
+  convex.gap(disc.center, enough: disc.radius) <= disc.radius
 }
 
 // A search that works outward from a point. What it wants may narrow as it goes.
-pub type Search { tree: read SiteTree, origin: Point, waiting: Heap<Lead> }
+pub type Search { tree: read SiteTree, origin: Point, radius: F64?, waiting: Heap<Lead> }
 
 type Lead { cluster: Size, gap: F64 }
 
-pub fn SiteTree.search(self, origin: Point) -> Search {
-  var search = Search { tree: self, origin, waiting: Heap() }
+// With a radius, it keeps within that, and measures more closely. Each step is then slower, but it
+// goes straight to the nearest site, even if many others are almost as near.
+pub fn SiteTree.search(self, origin: Point, radius: F64? = none) -> Search {
+  var search = Search { tree: self, origin, radius, waiting: Heap() }
   search.enqueue(@clusters.size - 1)
   search
 }
@@ -210,8 +277,17 @@ pub fn Search.next(edit self, is_wanted: fn(Cluster) -> Bool) -> Size? {
   none
 }
 
-fn Search.enqueue(edit self, cluster: Size) {
-  @waiting.push(Lead { cluster, gap: @tree.clusters[cluster].gap(@origin) }, is_nearer)
+inline fn Search.enqueue(edit self, cluster: Size) {
+  var gap = @tree.clusters[cluster].gap(@origin)
+  if @radius is some(radius) {
+    if gap <= radius and @tree.clusters[cluster].closer_bounds() is some(convex) {
+      gap = max(gap, convex.gap(@origin, enough: radius))
+    }
+
+    if gap > radius { return }
+  }
+
+  @waiting.push(Lead { cluster, gap }, is_nearer)
 }
 
 // None of the cluster's sites is nearer than this to the point.

@@ -56,3 +56,23 @@ test "a search finds the sites of an arc that a disc only just touches" (seed: u
     if site.segment.distance_to(near) <= reach { expect found.has(at) }
   }
 }
+
+test "a search within a radius gives just the sites in that disc, nearest first" (seed: u32) {
+  var rng = random.new(seed)
+  rings = List.filled_by(20, _ => {
+    origin = any_point(edit rng)
+    round_ring(3 + rng.below(12), _ => 0.05).map(point => point + origin)
+  })
+
+  border = Border.new(Polygon { outline: rings[0], holes: rings[1..] })
+  (center, radius) = (any_point(edit rng) * 2.0, rng.float())
+  tree = SiteTree.new(border)
+  var search = tree.search(center, radius), found = List<F64>()
+  while search.next(_ => true) is some(site) {
+    found.push(border.sites[site].segment.distance_to(center))
+  }
+
+  expected = border.sites.map(site => site.segment.distance_to(center)).filter(gap => gap <= radius)
+  expect found.size == expected.size
+  for at, gap in expected.sorted_by(gap => gap) { expect found[at].is_near(gap, 1e-13) }
+}

@@ -69,6 +69,17 @@ pub fn Frame.point_profile(self, point: Point) -> Profile<N> {
   Profile { curve: Quadratic { a: N.of(1.0), b: x2.negated(), c: p.dot(p) }, divisor: y2 }
 }
 
+// Returns the profile of something that stops every disc at this radius.
+pub fn Frame.radius_profile(self, radius: F64) -> Profile<N> {
+  r = N.of(radius).times(@x_axis.dot(@x_axis).sqrt())
+  (zero, one) = (N.of(0.0), N.of(1.0))
+  if @is_corner {
+    return Profile { curve: Quadratic { a: one, b: zero, c: one }.negated(), divisor: r }
+  }
+
+  Profile { curve: Quadratic { a: zero, b: zero, c: r }, divisor: one }
+}
+
 fn Frame.line_profile(self, edge: Segment) -> Profile<N> {
   // The origin is k / |d| to the left of the line.
   d = @local(edge.start, edge.end)

@@ -3,16 +3,27 @@
 import ../numbers/estimate { Estimate, Undecided }
 import ../numbers/exact { Exact }
 import ../numbers/real { Real }
-import ../shape/border { Border, Run }
-import ../shape/plane { Disc, Segment }
-import ../shape/site_tree { Cluster, Hull, SiteTree }
+import ../shape/border { Border, Run, Site }
+import ../shape/plane { Disc, Point, Segment }
+import ../shape/site_tree { Cluster, SiteTree }
 import ./frame { Frame, Profile, Quadratic, Time }
+import ./reach { Reach }
 
 // A disc rolls forward along the site on its right, and backward along the one on its left.
 pub data Course { right: Size, left: Size, start: Event }
 
-// The disc comes onto one of its two sites or runs off it, or it meets or leaves a third.
-pub type Event = onto_right | off_right | onto_left | off_left | meets(Size) | leaves(Size)
+pub type Event =
+  // The disc comes onto one of its two sites or runs off it, or it meets or leaves a third.
+  | onto_right
+  | off_right
+  | onto_left
+  | off_left
+  | meets(Size)
+  | leaves(Size)
+  // It comes to a point of the border, or grows too large for the shape. These only say when it
+  // must have stopped by.
+  | reaches(Point)
+  | outgrows_shape
 
 pub data Stop {
   disc: Disc,
@@ -21,17 +32,30 @@ pub data Stop {
   sites: List<Size>,
 }
 
-// `from` is the disc at the start of the course.
-pub fn roll(border: Border, tree: SiteTree, course: Course, from: Disc) -> Stop {
+// `from` is the disc at the start of the course. What stops it is nearly always among the nearest
+// few sites. If `patience` of those aren't enough, then it may be crossing open water, with any
+// number of sites nearer than the one that it meets. So it closes in on that one first.
+pub fn roll(
+  border: Border,
+  tree: SiteTree,
+  course: Course,
+  from: Disc,
+  patience: Int = 16,
+) -> Stop {
   var trial = Trial.new(border, course, from, :off_right)
   if border.sites[course.right].is_smooth { trial.touched.push(border.sites[course.right].next) }
 
   before_left = border.sites[course.left].previous
   if border.sites[before_left].is_smooth { trial.offer(:off_left, before_left) }
 
-  var search = tree.search(from.center)
+  var search = tree.search(from.center), offers = 0
   while search.next(cluster => trial.may_meet(cluster)) is some(site) {
-    if not course.follows(border, site) { trial.offer(:meets(site), site) }
+    // Closing in may have found this site already.
+    if course.follows(border, site) or trial.end == :meets(site) { continue }
+
+    trial.offer(:meets(site), site)
+    offers += 1
+    if offers == patience { trial.close_in(tree) }
   }
 
   trial.stop()
@@ -64,15 +88,18 @@ type Trial {
   // The sites that the disc comes to at that moment.
   touched: List<Size>,
   estimated: Sweep<Estimate>?,
-  // Covers all the discs on the way, or is none if they don't stay finite.
-  reach: Hull?,
+  // It's none if the discs on the way don't stay finite, or are too large to measure.
+  reach: Reach?,
 }
 
 fn Trial.new(border: Border, course: Course, from: Disc, end: Event) -> Trial {
   estimated = some(Sweep<Estimate>.new(border, course, end)) catch _ { none }
   var trial = Trial { border, course, from, end, touched: [], estimated, reach: none }
   is_finite = trial.quick().stays_finite() catch _ { trial.exact().stays_finite() }
-  if is_finite { trial.reach = Hull.new(border, from, trial.last_disc()) }
+  if is_finite {
+    trial.reach = Reach.of(border, course.right, course.left, from, trial.last_disc())
+  }
+
   trial
 }
 
@@ -82,16 +109,50 @@ fn Trial.exact(self) -> Sweep<Exact> { Sweep<Exact>.new(@border, @course, @end) 
 
 fn Trial.may_meet(self, cluster: Cluster) -> Bool {
   if @course.has_behind(@border, cluster.sites) { return false }
-  if @reach is some(hull) { hull.may_touch(cluster) } else { true }
+  if @reach is some(reach) { reach.may_touch(cluster) } else { true }
+}
+
+fn Trial.timing(self, event: Event) -> Timing {
+  @quick().timing(event) catch _ { @exact().timing(event) }
+}
+
+fn Trial.end_at(edit self, event: Event, take touched: List<Size>) {
+  self = Trial { ..Trial.new(@border, @course, @from, event), touched }
 }
 
 // Ends the trial at an event, if that happens, and no later than its present end.
 fn Trial.offer(edit self, event: Event, site: Size) {
-  match @quick().timing(event) catch _ { @exact().timing(event) } {
-    :sooner => self = Trial { ..Trial.new(@border, @course, @from, event), touched: [site] }
+  match @timing(event) {
+    :sooner => @end_at(event, touched: [site])
     :at_end => @touched.push(site)
     :missed => {}
   }
+}
+
+// Brings the end forward from the far side, which takes only a few steps however far off it is.
+// allow(may-not-terminate): Each step ends the trial sooner, at one of a finite number of events.
+fn Trial.close_in(edit self, tree: SiteTree) {
+  if @timing(:outgrows_shape) is :sooner { @end_at(:outgrows_shape, touched: []) }
+  while @deepest_obstacle(tree) is some(event) {
+    @end_at(event, touched: if event is :meets(site) { [site] } else { [] })
+  }
+}
+
+// Returns a sooner end, from whatever lies deepest in the last disc. It leaves out near ties.
+fn Trial.deepest_obstacle(self, tree: SiteTree) -> Event? {
+  disc = @last_disc()
+  var search = tree.search(disc.center, radius: disc.radius - 10.0 * @border.rounding())
+  while search.next(cluster => not @course.has_behind(@border, cluster.sites)) is some(site) {
+    if @course.follows(@border, site) { continue }
+    if @timing(:meets(site)) is :sooner { return :meets(site) }
+
+    // Of all the edges around a bay, it may land on just one. But it can't pass the others' ends.
+    Site { segment, previous, .. } = @border.sites[site]
+    if [site, previous].any(near => @border.sites[near].is_corner()) { continue }
+    if @timing(:reaches(segment.start)) is :sooner { return :reaches(segment.start) }
+  }
+
+  none
 }
 
 fn Trial.last_disc(self) -> Disc {
@@ -162,14 +223,15 @@ fn Track.time_of(self, event: Event) -> Time<N>? fails N.Doubt {
     :off_right => @frame.end_time(@segment(@border.sites[@course.right].next))
     :onto_left => @time_at_joint(@course.left)
     :off_left => @time_at_joint(@border.sites[@course.left].previous)
-    :meets(site) => (try @clearance(site)).falling_root()
-    :leaves(site) => (try @clearance(site)).rising_root()
+    :meets(site) => (try @clearance(@frame.profile(@segment(site)))).falling_root()
+    :leaves(site) => (try @clearance(@frame.profile(@segment(site)))).rising_root()
+    :reaches(point) => (try @clearance(@frame.point_profile(point))).falling_root()
+    :outgrows_shape => @frame.radius_profile(2.0 * @border.scale).above(@left).falling_root()
   }
 }
 
-// Returns a curve that's positive while the disc is clear of a site.
-fn Track.clearance(self, site: Size) -> Quadratic<N>? fails N.Doubt {
-  profile = @frame.profile(@segment(site))
+// Returns a curve that's positive while the disc is clear of what has this profile.
+fn Track.clearance(self, profile: Profile<N>) -> Quadratic<N>? fails N.Doubt {
   if profile.is_in_view() { profile.above(@left) } else { none }
 }
 

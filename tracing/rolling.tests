@@ -37,3 +37,15 @@ test "it stops where it rolls onto another edge" {
   stop = first_stop(solid([0, 0, 1, 0, 9, 0, 0, 9, 0, 1]))
   expect stop.is_at(1, 1) and stop.sites == [0, 1, 3, 4]
 }
+
+// Rolls without a search, by trying every site of the border.
+pub fn roll_plainly(border: Border, course: Course, from: Disc) -> Stop {
+  var trial = Trial.new(border, course, from, :off_right)
+  if border.sites[course.right].is_smooth { trial.touched.push(border.sites[course.right].next) }
+  for site in 0..border.sites.size {
+    if border.is_joined(site, course.left) { trial.offer(:off_left, site) }
+    if not course.follows(border, site) { trial.offer(:meets(site), site) }
+  }
+
+  trial.stop()
+}
