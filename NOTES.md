@@ -1,9 +1,7 @@
 # Notes
 
 ## Open questions
-- **May a thinned line leave the shape, if the tolerance is more than the half-width?** Taken as: no.
-  It goes on the map in the graph's place, so rules 1 and 3 hold for it too (rule 18). It then keeps
-  more points than the tolerance alone would need.
+None.
 
 ## Rules that always hold
 1. The graph stays inside the polygon.

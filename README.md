@@ -161,15 +161,22 @@ That prints:
 - **The tolerance** is a distance, from 0 up. Each point that's dropped is within it of the step
   that replaces it. Its half-width is also within it of that step's, at the step's nearest spot.
   Half-widths change evenly along a step.
-- **The thinned line stays inside the shape,** and on the same side of every island. So where the
-  tolerance is near the half-width or more, it may keep more points than the tolerance needs.
+- **The thinned line stays inside the shape,** and on the same side of every island, at any
+  tolerance. So where that's near the half-width or more, it may keep more points than it needs.
 - **A `ThinningProblem`** is `:invalid_tolerance(number)`, for one that's negative or NaN.
 
 ## Limits
 - A place near a rough bank may join a narrow side branch, unless the axis is pruned first.
 - A place in a pruned-off arm may join the axis across land.
+- The main channel compares widths more finely than the accuracy, so among canals of nearly equal
+  width it may wander far for a tiny gain. Ask instead for the shortest route, with a
+  `min_half_width` a little under the main channel's `narrowest.half_width`.
+- Rounding may refuse a boat that exactly fits a slanted channel.
 - Without holes, a long thin tail is left off the spine when a corner or a blunt end outweighs it.
   Pruning by area can keep it: call `pruned` with a `min_area` that's less than the tail's area.
+- With holes too, a corner or a blunt end can outweigh a thin tail at the far end of a limb that's
+  on the spine.
+- Adding a point on a straight edge can change where the spine ends, as on an arrow's head.
 - A thin spike at the very tip of a corner can draw the spine into that corner and up the spike.
 - A large tributary that joins beside or between islands can take the place of a short end on the
   spine.
