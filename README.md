@@ -306,6 +306,7 @@ How few points are kept is only tested on examples.
 
 test/large.stet runs large shapes, and checks their areas, their loop counts and a sample of their
 half-widths, and that none takes 12 times as long as a coastline. It also checks that a route
-through each, or thinning all of its lines, takes less time than tracing it did. test/open_water.stet does
-the same for a row, a field, a dial, a star and piers of up to 100,000 points, and allows each six
-times as long as a coastline of that size.
+through each, or thinning all of its lines, takes less time than tracing it did.
+
+test/open_water.stet and test/teeth.stet do the same for a row, a field, a dial, a star and piers of
+100,000 points, and allow each six times as long as a coastline of that size.
