@@ -69,6 +69,7 @@ None.
 - A place joins the axis where its distance from the axis, less the half-width there, is least.
   Positions and half-widths change evenly along a step, and a join may fall within one.
 - Joins that are only rounding apart are the same, so their route is one point.
+- A place that's only rounding away from an unresolved neck joins at that neck, if the axis has it.
 - Between any two points of the main channel, no other way is wider at its narrowest, apart from
   rounding. It leaves the shortest route only for a way that's wider than the stretch that it avoids.
 - A least half-width never moves the joins or the main channel. It's compared exactly with the axis's

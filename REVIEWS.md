@@ -51,7 +51,7 @@ Tried, through a program that imports the package:
 - Each sentence that README.md calls proved. The claims permit a route that's always one point, or
   always too narrow, and a thinning that drops nothing. README.md now says so.
 
-### Bugs, worst first
+### Bugs, all fixed
 Below, box(a, b, c, d) is the ring (a, b), (c, b), (c, d), (a, d). Times are processor time.
 
 1. **A straight row of small holes in open water takes minutes,** as for the piles of a pier.
@@ -77,8 +77,8 @@ Below, box(a, b, c, d) is the ring (a, b), (c, b), (c, d), (a, d). Times are pro
    - Seen: the route ends at (-2.499999999999999, 5.000000000000001), and lists no necks. That
      happened for 9 of 1,143 necks in slanted corridors with whole coordinates.
 
-### For the owner to decide
-Each is a gap that README.md or NOTES.md names.
+### Put to the owner
+Each stays as it is, and README.md gives it as a limit.
 - **A boat that exactly fits may be refused.** The outline (-16, -12), (0, 0), (36, -48), (44, -42),
   (-10, 30), (-18, 24), (-6, 8), (-22, -4) has a channel exactly 10 wide. A route from (22, -21) to
   (-11, 23) with a least half-width of 5 fails, at 4.999999999999998. NOTES.md allows that, but
@@ -109,7 +109,7 @@ Tried, through a program that imports the package:
 - The demo, and a JavaScript build, which gave the same digits as a native one on 162 shapes.
   WebAssembly wasn't tried, since the engine here couldn't run the caller.
 
-### Bugs, worst first
+### Bugs, all fixed
 As before, box(a, b, c, d) is the ring (a, b), (c, b), (c, d), (a, d). Times are processor time.
 
 1. **A lake with an island can lose its river from the spine, and keep two small ditches instead.**
@@ -137,8 +137,8 @@ As before, box(a, b, c, d) is the ring (a, b), (c, b), (c, d), (a, d). Times are
      1,000 from its center by turns (44 seconds), and one island with a row of 25,000 even piers
      facing open water (50).
 
-### For the owner to decide
-Each follows the rules in NOTES.md.
+### Put to the owner
+Each stays as it is, and README.md gives it as a limit.
 - **The main channel wanders far for gains that are much finer than the accuracy.** Take
   box(0, 0, 202, 202) with the holes box(10i + 2, 10j + 2, 10i + 10, 10j + 10) for i and j from 0 to
   19, and go from (11, 101) to (191, 101) on its spine, at an accuracy of 0.01. That's 180, straight
