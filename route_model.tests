@@ -117,7 +117,7 @@ fn ends(route: Route) -> [AxisPoint; 2] {
   [route.line.points[0], route.line.points[route.line.sides.size]]
 }
 
-// Rule 13, and what a route says of itself.
+// Rule 10, and what a route says of itself.
 fn expect_on_the_axis(route: Route, plain: Model, noise: F64) {
   var unused = copy plain.reaches, passed = 0.0
   for reach in reaches_of(route.line.points, route.line.sides) {
@@ -150,7 +150,7 @@ fn point_number(route: Route, place: Point, rounding: F64) -> Size? {
   positions.find(place)
 }
 
-// Rule 21.
+// Rule 8, as it applies to a route.
 fn expect_necks_listed(route: Route, axis: Axis, rounding: F64) {
   met = axis.unresolved_necks.filter(
     neck => point_number(route, neck.position, rounding) is not none
@@ -219,7 +219,7 @@ fn expect_routes_as_modeled(polygon: Polygon, edit rng: Rng) {
   expect_widest_between_any_two_points(channel, plain, noise)
   expect_only_wider_detours(channel, shortest, margin: rules.rounding(polygon) / 2.0)
 
-  // Rules 14 and 15, for boats that just fit each route, that just don't, and others.
+  // Rules 11 and 12, for boats that just fit each route, that just don't, and others.
   for route in [shortest, channel] {
     fit = route.narrowest.half_width
     for least in [fit, fit.nextafter(100.0), 1.5 * rng.float()] {

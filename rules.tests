@@ -50,7 +50,7 @@ pub fn expect_whole(polygon: Polygon, axis: Axis) {
   expect loops == polygon.holes.size and axis.loop_count == loops
 }
 
-// Rules 3 and 4 as they're drawn: of any two rings, some loop goes around just one.
+// Rule 4 as it's drawn: of any two rings, some loop goes around just one.
 //
 // It takes two copies of the graph, and has a branch pass from one to the other wherever it crosses
 // a ray from either ring. Only such a loop can join the copies.
@@ -73,7 +73,7 @@ pub fn expect_loop_around_each_hole(polygon: Polygon, axis: Axis) {
   }
 }
 
-// The rest of rule 3. Grows a disc from the middle of each edge until it touches something else,
+// The rest of rule 1. Grows a disc from the middle of each edge until it touches something else,
 // and expects the graph to pass through its center.
 pub fn expect_nothing_missing(polygon: Polygon, axis: Axis, accuracy: F64) {
   border = model.edges(polygon)
@@ -122,7 +122,7 @@ pub fn mixed(a: AxisPoint, b: AxisPoint, share: F64) -> AxisPoint {
   }
 }
 
-// Rules 16 and 17. Returns where in the line each of the thinned points is.
+// Rule 13. Returns where in the line each of the thinned points is.
 pub fn expect_thinned(line: Line, thinned: [AxisPoint], tolerance: F64) -> List<Size> {
   points = line.points
   expect thinned.first() == points.first() and thinned.last() == points.last()
@@ -154,7 +154,7 @@ fn nearest_on(start: AxisPoint, end: AxisPoint, place: Point) -> AxisPoint {
   mixed(start, end, (step.nearest_to(place) - start.position).length() / length)
 }
 
-// Rule 18. No step that replaces a stretch of the line touches the border, other than at a tip, and
+// Rule 14. No step that replaces a stretch of the line touches the border, other than at a tip, and
 // no corner lies between the two.
 pub fn expect_no_land_skipped(polygon: Polygon, line: Line, kept: [Size]) {
   (border, steps, noise) = (model.edges(polygon), steps_of(line), rounding(polygon))
