@@ -44,6 +44,38 @@ test "a rectangle's spine runs between its long edges" {
   expect spine.branches.map(branch => branch.weight) == [F64.infinity()]
 }
 
+test "a triangle's spine joins its two sharpest corners, and the third is a side branch" {
+  triangle = solid([0, 0, 4, 0, 0, 3])
+  expect_tips(triangle, [4, 0, 0, 3])
+
+  whole = medial_axis(triangle, 0.001)
+  expect whole.area.is_near(6.0, 0.01) and whole.spine().lines().size == 1
+  [fork] = whole.nodes.filter(node => not tips_of(whole).has(node.position))
+    else panic("expected one fork")
+  expect is_at(fork.position, 1, 1) and fork.half_width.is_near(1.0, 0.01)
+
+  [side] = whole.branches[whole.spine_size..] else panic("expected one side branch")
+  expect is_at(whole.nodes[side.to].position, 0, 0) and side.weight.is_near(0.5, 0.01)
+  expect whole.pruned(0.4) == whole and whole.pruned(0.6) == whole.spine()
+}
+
+test "a figure of eight's spine is three lines between its two forks" {
+  eight = Polygon { outline: box(0, 0, 22, 12), holes: [box(2, 2, 10, 10), box(12, 2, 20, 10)] }
+  expect_tips(eight, [])
+
+  spine = medial_axis(eight, 0.001).spine()
+  expect spine.area.is_near(136.0, 0.01) and spine.loop_count == 2
+  for Line { points, .. } in spine.lines() {
+    ends = [points[0], points[points.size - 1]].sorted_by(end => end.position.y)
+    expect is_at(ends[0].position, 11, 1.25) and is_at(ends[1].position, 11, 10.75)
+    expect ends.all(end => end.half_width.is_near(1.25, 0.01))
+  }
+
+  lengths = spine.lines().map(line => rules.steps_of(line).sum(step => step.length()))
+  expect lengths.size == 3 and lengths.count(length => length.is_near(9.5, 0.01)) == 1
+  expect lengths.count(length => length.is_near(29.49, 0.01)) == 2
+}
+
 test "the spine stops short of a blunt end, and runs into a sharp one" {
   expect spine_tips(letter_l()) == "[(1, 9), (9, 1)]"
   expect spine_tips(solid([0, -1, 20, 0, 0, 1])) == "[(1, 0), (20, 0)]"
@@ -306,6 +338,16 @@ test "the graph follows the rules, however it's pruned" (seed: u32) {
   if polygon.holes.is_empty() { expect weaker.lines().size == 1 }
 }
 
+test "sides keep the caller's numbers in a ring that runs clockwise and repeats points" {
+  spine = medial_axis(solid([0, 0, 0, 2, 0, 2, 10, 2, 10, 0, 0, 0]), 0.001).spine()
+  [found] = spine.lines() else panic("expected one line")
+  eastward = if found.points[0].position.x < 5.0 { found } else { found.reversed() }
+
+  expect eastward.points.map(point => point.position) == shapes.ring([1, 1, 9, 1])
+  (top, bottom) = (Place { ring: 0, index: 2 }, Place { ring: 0, index: 4 })
+  expect eastward.sides == [Sides { left: :edge(top), right: :edge(bottom) }]
+}
+
 test "a side branch weighs what a cut across its start takes off" (seed: u32) {
   polygon = generated(each(Family.all), each(Treatment.untouched, :turned), seed)
   whole = medial_axis(polygon, 0.1)
@@ -414,6 +456,14 @@ test "a bad polygon is refused in plain words" {
     (box(2, 2, 3, 3), "ring 2 is inside ring 1, and both are holes"),
   )
   expect refusal(Polygon { outline: box(0, 0, 9, 9), holes: [box(1, 1, 5, 5), hole] }) == words
+}
+
+test "a bad polygon is refused before a bad accuracy is" {
+  crossed = solid([0, 0, 2, 2, 2, 0, 0, 2])
+  expect refusal(crossed, accuracy: 0) == "edge 0 of ring 0 meets edge 2 of ring 0"
+
+  astray = Polygon { outline: box(0, 0, 9, 9), holes: [box(11, 1, 12, 2)] }
+  expect refusal(astray, accuracy: 0) == "ring 1 is a hole, but isn't inside the outline"
 }
 
 test "a refusal names the finest accuracy that's accepted" {

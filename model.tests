@@ -27,6 +27,8 @@ pub fn edge_at(polygon: Polygon, place: Place) -> Edge {
   Edge { ring, index, start: points[index], end: points[(index + 1) % points.size] }
 }
 
+pub fn Edge.length(self) -> F64 { (@end - @start).length() }
+
 pub fn Edge.nearest_to(self, point: Point) -> Point {
   if (@end - @start).length_squared() == 0.0 { return @start }
 

@@ -79,6 +79,15 @@ test "a route from a lake's shore to the creek behind it goes the long way" {
   expect route.narrowest.half_width.is_near(1.0, 0.01)
 }
 
+test "a place in an arm that the spine hasn't got joins it across land" {
+  hook = solid([0, 0, 200, 0, 200, 40, 54, 40, 54, 44, 150, 44, 150, 48, 50, 48, 50, 40, 0, 40])
+  (whole, from, to, kind) = (axis_of(hook), at(140, 46), at(180, 20), each(RouteKind.all))
+  route = whole.route(from, to, kind)
+  expect_ends(route, from, to, length: 241.36)
+  expect route.narrowest.half_width.is_near(2.0, 0.01)
+  expect_ends(whole.spine().route(from, to, kind), at(140, 20), to, length: 40)
+}
+
 fn frame() -> Polygon {
   Polygon { outline: box(0, 0, 30, 30), holes: [box(2, 2, 28, 28)] }
 }
@@ -150,6 +159,22 @@ test "among even canals, the main channel goes just round the block that's pinch
   expect channel.narrowest.half_width.is_near(1.0, 1e-9) and 52.0 < channel.length < 63.0
 }
 
+test "among nearly even canals, a boat that just fits the main channel can go straight" {
+  blocks = List.filled_by(400, i => {
+    (x, y) = (F64(2 + 10 * (i % 20)), F64(2 + 10 * (i / 20)))
+    box(x, y, x + 8.0, y + 8.0)
+  })
+
+  angle = 10.0.to_radians()
+  town = turned_by(Polygon { outline: box(0, 0, 202, 202), holes: blocks }, angle)
+  mapped = shapes.moved(town, corner => corner.map(number => number.round_to(3)))
+  spine = medial_axis(mapped, 0.01).spine()
+
+  (from, to) = (at(11, 101).rotate(heading(angle)), at(191, 101).rotate(heading(angle)))
+  boat = spine.route(from, to, :main_channel).narrowest.half_width - 0.001
+  expect spine.route(from, to, :shortest, min_half_width: boat).length.is_near(180.0, 0.01)
+}
+
 test "a huge or tiny lake has the same routes" {
   scale = each(1e-100, 1e97)
   lake = Polygon { outline: box(0, 0, 100, 60), holes: [box(20, 4, 80, 40)] }
@@ -190,6 +215,21 @@ test "a route to a neck's own position lists that neck" {
     each((corner, neck.position), (neck.position, corner), (neck.position, neck.position))
   expect axis.route(from, to, kind).unresolved_necks == [neck]
   expect axis.route(corner, at(-1.7, 4.4), kind).unresolved_necks.is_empty()
+}
+
+test "a route to a neck that's been pruned off ends short of it, and doesn't list it" {
+  pond = solid([0, 0, 100, 0, 100, 10, 50.2, 10, 53, 13, 47, 13, 49.8, 10, 0, 10])
+  whole = medial_axis(pond, 0.5)
+  [neck] = whole.unresolved_necks else panic("expected one neck")
+  expect is_at(neck.position, 50, 10) and neck.half_width.is_near(0.2, 0.01)
+
+  (from, to, kind) = (at(10, 5), at(50, 10), each(RouteKind.all))
+  to_neck = whole.route(from, to, kind)
+  expect positions(to_neck).last() == neck.position and to_neck.unresolved_necks == [neck]
+
+  on_spine = whole.spine().route(from, to, kind)
+  expect_ends(on_spine, from, at(50, 5), length: 40)
+  expect whole.spine().unresolved_necks == [neck] and on_spine.unresolved_necks.is_empty()
 }
 
 test "a route lists a corridor's neck only if it reaches the point where that's reported" {
