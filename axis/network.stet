@@ -79,6 +79,9 @@ fn Extent.along(self, step: Step) -> Extent {
 
 internal fn Network.area(self) -> F64 { @strands.sum(strand => strand.extent.swept) }
 
+// A network is in one piece, so it would have one arc fewer than nodes if it were a tree.
+internal fn Network.has_loops(self) -> Bool { @arcs.size >= @discs.size }
+
 // Returns the twigs, heaviest first, with each after the one that it grows from.
 //
 // They're found by plucking the lightest tip again and again. That leaves the core: the loops and

@@ -251,21 +251,20 @@ test "a river's spine runs from end to end, wherever its islands are" (seed: u32
 
 // Returns the fork that the spine stops at, given the weights that a cap passes by at each one.
 fn last_major_fork(passed_by: [List<F64>]) -> Int {
+  // The forks are nodes 0 and up. Then come the limb's tip, and one that all the rivals lead to.
+  (tip, aside) = (passed_by.size, passed_by.size + 1)
   var twigs_at = List<List<Twig>>()
   for fork, weights in passed_by {
-    onward = Twig {
-      step: Step { link: 0, from: fork, to: fork + 1, is_backward: false },
-      weight: 99.0,
-    }
-
-    rivals = weights.map(weight => Twig { step: Step { ..onward.step, link: 1 }, weight })
-    twigs_at.push([onward].list() + rivals)
+    step = Step { link: 0, from: fork, to: fork + 1, is_backward: false }
+    rivals = weights.map(weight => Twig { step: Step { ..step, link: 1, to: aside }, weight })
+    twigs_at.push([Twig { step, weight: 99.0 }].list() + rivals)
   }
 
   network = Network { discs: [], arcs: [], strands: [], exits: [] }
-  limb = Limb { twigs: twigs_at.map(twigs => twigs[0]), cap_start: 0 }
-  growth = Growth { network, twigs_at, rounding: 0.0 }
-  passed_by.size - growth.overhang(limb, is_taken: [true, false]).size
+  growth = Growth { network, twigs: [], twigs_at, is_in_core: [], rounding: 0.0 }
+  limb = Limb { twigs: twigs_at.map(twigs => twigs[0]), length: 0.0, cap_start: 0 }
+  tips_beyond = List.filled_by(aside + 1, node => Int(node <= tip))
+  passed_by.size - growth.overhang(limb, tips_beyond).size
 }
 
 // Warped shapes have no exact ties, and no forks of more than three ways.
