@@ -1,6 +1,6 @@
 // A polygon's border, cut into the sites that a disc inside it can touch.
 
-import ./plane { Point, Segment, turn }
+import ./plane { Disc, Point, Segment, turn }
 import ./polygon { Place, Polygon, Problem, Side, max_scale, min_scale }
 
 // A bound on the rounding in a computed position, as a share of the largest coordinate.
@@ -53,6 +53,12 @@ pub fn Border.is_joined(self, from: Size, to: Size) -> Bool {
 
 // How far a computed position may be from the true one.
 pub fn Border.rounding(self) -> F64 { @scale * relative_rounding }
+
+// Grows a disc a little, so that rounding can't hide a site that touches it.
+pub fn Border.padded(self, disc: Disc) -> Disc {
+  slack = @rounding() + relative_rounding * disc.radius.abs()
+  Disc { ..disc, radius: disc.radius + 4.0 * slack }
+}
 
 // A site that isn't linked to its neighbors yet.
 type Piece { side: Side, segment: Segment }

@@ -1,17 +1,19 @@
 import random
 import ../shapes { round_ring }
+import ./plane { Disc }
 import ./polygon { Polygon }
+import ./taper { Taper }
 
 fn any_point(edit rng: random.Rng) -> Point { Point { x: rng.float(), y: rng.float() } }
 
-fn sites_near(border: Border, hull: Hull, origin: Point) -> List<Size> {
+fn sites_near(border: Border, taper: Taper, origin: Point) -> List<Size> {
   tree = SiteTree.new(border)
   var search = tree.search(origin), found = List<Size>()
-  while search.next(cluster => hull.may_touch(cluster)) is some(site) { found.push(site) }
+  while search.next(cluster => taper.may_touch(cluster.bounds)) is some(site) { found.push(site) }
   found
 }
 
-test "a search finds the sites that touch a hull, and no others" (seed: u32) {
+test "a search finds the sites that touch a taper, and no others" (seed: u32) {
   var rng = random.new(seed)
   rings = List.filled_by(9, _ => {
     origin = any_point(edit rng)
@@ -21,7 +23,7 @@ test "a search finds the sites that touch a hull, and no others" (seed: u32) {
   border = Border.new(Polygon { outline: rings[0], holes: rings[1..] })
   first = Disc { center: any_point(edit rng), radius: 0.3 * rng.float() }
   second = Disc { center: any_point(edit rng), radius: 0.3 * rng.float() }
-  found = sites_near(border, Hull.new(border, first, second), first.center)
+  found = sites_near(border, Taper.new(border, first, second), first.center)
 
   for at, site in border.sites {
     gaps = List.filled_by(201, step => {
@@ -43,17 +45,17 @@ test "a search finds the sites of an arc that a disc only just touches" (seed: u
   border = Border.new(Polygon { outline: circle[rng.below(50)..].map(point => point + center) })
 
   near = center + (any_point(edit rng) - 0.5) * 10.0 * 0.1.powi(rng.below(16))
-  reach = border.sites[rng.below(border.sites.size)].segment.distance_to(near)
+  touching = border.sites[rng.below(border.sites.size)].segment.distance_to(near)
   step = (any_point(edit rng) - 0.5) * each(0.0, wobble, radius)
-  hull = Hull.new(
+  taper = Taper.new(
     border,
-    Disc { center: near - step, radius: reach },
-    Disc { center: near + step, radius: reach },
+    Disc { center: near - step, radius: touching },
+    Disc { center: near + step, radius: touching },
   )
 
-  found = sites_near(border, hull, near)
+  found = sites_near(border, taper, near)
   for at, site in border.sites {
-    if site.segment.distance_to(near) <= reach { expect found.has(at) }
+    if site.segment.distance_to(near) <= touching { expect found.has(at) }
   }
 }
 

@@ -3,7 +3,8 @@
 import ./border { Border }
 import ./plane { Point, Segment }
 import ./polygon { Problem }
-import ./site_tree { Hull, SiteTree }
+import ./site_tree { SiteTree }
+import ./taper { Taper }
 
 pub fn check_edges(border: Border, tree: SiteTree) {
   for at, site in border.sites {
@@ -43,9 +44,9 @@ pub fn why_unreachable(border: Border, hole: Size) -> Problem {
 }
 
 fn edges_near(border: Border, tree: SiteTree, segment: Segment) -> List<Size> {
-  hull = Hull.of_segment(border, segment)
+  taper = Taper.of_segment(border, segment)
   var search = tree.search(segment.start), edges = List<Size>()
-  while search.next(cluster => hull.may_touch(cluster)) is some(site) {
+  while search.next(cluster => taper.may_touch(cluster.bounds)) is some(site) {
     if not border.sites[site].is_corner() { edges.push(site) }
   }
 

@@ -1,15 +1,16 @@
 // Bounds the places where a rolling disc can meet a third site.
 //
 // The front of each disc on the way is either inside the last one, or between the stretches of the
-// two sites that it has still to roll along. The hull of the first and last discs has it all too,
-// but if one is far larger, then that hull also takes in much of the border beside them.
+// two sites that it has still to roll along. The taper from the first disc to the last has it all
+// too, but if one is far larger, then that taper also takes in much of the border beside them.
 
 import ../shape/border { Border, relative_rounding }
+import ../shape/bounds { Bounds }
 import ../shape/plane { Disc, Point, Segment, unit }
-import ../shape/site_tree { Cluster, Hull, padded }
+import ../shape/taper { Taper }
 
-// The ground between the sites is within both hulls.
-pub type Reach { last: Disc, contacts: [Point; 2], of_discs: Hull, of_stretches: Hull }
+// The ground between the sites is within both tapers.
+pub type Reach { last: Disc, contacts: [Point; 2], of_discs: Taper, of_stretches: Taper }
 
 // Beyond this, the square of a distance might not fit in a float.
 const max_radius = 1e150
@@ -20,10 +21,10 @@ pub fn Reach.of(border: Border, right: Size, left: Size, first: Disc, last: Disc
 
   (a, b) = (border.sites[right].segment, border.sites[left].segment)
   Reach {
-    last: padded(border, last),
+    last: border.padded(last),
     contacts: [a.nearest_to(last.center), b.nearest_to(last.center)],
-    of_discs: Hull.new(border, first, last),
-    of_stretches: Hull.new(border, around_stretch(a, first, last), around_stretch(b, first, last)),
+    of_discs: Taper.new(border, first, last),
+    of_stretches: Taper.new(border, around_stretch(a, first, last), around_stretch(b, first, last)),
   }
 }
 
@@ -40,7 +41,7 @@ fn around_stretch(site: Segment, first: Disc, last: Disc) -> Disc {
   }
 }
 
-pub fn Reach.may_touch(self, cluster: Cluster) -> Bool {
-  cluster.may_touch(@last, @contacts)
-    or (@of_stretches.may_touch(cluster) and @of_discs.may_touch(cluster))
+pub fn Reach.may_touch(self, bounds: Bounds) -> Bool {
+  bounds.may_touch(@last, @contacts)
+    or (@of_stretches.may_touch(bounds) and @of_discs.may_touch(bounds))
 }

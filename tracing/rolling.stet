@@ -109,7 +109,7 @@ fn Trial.exact(self) -> Sweep<Exact> { Sweep<Exact>.new(@border, @course, @end) 
 
 fn Trial.may_meet(self, cluster: Cluster) -> Bool {
   if @course.has_behind(@border, cluster.sites) { return false }
-  if @reach is some(reach) { reach.may_touch(cluster) } else { true }
+  if @reach is some(reach) { reach.may_touch(cluster.bounds) } else { true }
 }
 
 fn Trial.timing(self, event: Event) -> Timing {
