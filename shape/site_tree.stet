@@ -1,4 +1,4 @@
-// Groups a border's sites into a tree of clusters, and finds those that are near a disc or a line.
+// Groups a border's sites into a tree of clusters, for site_search.stet to look through.
 
 import ./border { Border, Run }
 import ./bounds { Annulus, Bounds, Capsule }
@@ -8,11 +8,12 @@ pub type Cluster {
   pub readonly bounds: Bounds,
   // All of the cluster's sites are in this run.
   pub readonly sites: Run,
-  halves: (Size, Size)?,
+  // It's none for a single site.
+  pub readonly halves: (Size, Size)?,
 }
 
 // Each cluster comes after its halves, so the last one is the whole border.
-pub type SiteTree { clusters: List<Cluster>, rounding: F64 }
+pub type SiteTree { pub readonly clusters: List<Cluster>, rounding: F64 }
 
 // A stretch of a ring is slim if its capsule's core is over this many times its radius, so that it
 // has little room for other stretches. Any grouping finds the same sites, but a bad one is slower.
@@ -99,44 +100,3 @@ fn SiteTree.add(edit self, take cluster: Cluster) -> Size {
   @clusters.push(cluster)
   @clusters.size - 1
 }
-
-// A search that works outward from a point. What it wants may narrow as it goes.
-pub type Search { tree: read SiteTree, origin: Point, radius: F64?, waiting: Heap<Lead> }
-
-type Lead { cluster: Size, gap: F64 }
-
-// With a radius, it keeps within that, and measures more closely. Each step is then slower, but it
-// goes straight to the nearest site, even if many others are almost as near.
-pub fn SiteTree.search(self, origin: Point, radius: F64? = none) -> Search {
-  var search = Search { tree: self, origin, radius, waiting: Heap() }
-  search.enqueue(@clusters.size - 1)
-  search
-}
-
-// Returns another site, passing over every cluster that isn't wanted.
-pub fn Search.next(edit self, is_wanted: fn(Cluster) -> Bool) -> Size? {
-  while @waiting.pop(is_nearer) is some(lead) {
-    cluster = @tree.clusters[lead.cluster]
-    if not is_wanted(cluster) { continue }
-    (first, second) = cluster.halves else return cluster.sites.first
-    @enqueue(first)
-    @enqueue(second)
-  }
-
-  none
-}
-
-inline fn Search.enqueue(edit self, cluster: Size) {
-  var gap = @tree.clusters[cluster].bounds.gap(@origin)
-  if @radius is some(radius) {
-    if gap <= radius and @tree.clusters[cluster].bounds.hull_worth_asking() is some(hull) {
-      gap = max(gap, hull.gap(@origin, enough: radius))
-    }
-
-    if gap > radius { return }
-  }
-
-  @waiting.push(Lead { cluster, gap }, is_nearer)
-}
-
-fn is_nearer(a: Lead, b: Lead) -> Bool { a.gap < b.gap }

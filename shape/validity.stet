@@ -3,6 +3,7 @@
 import ./border { Border }
 import ./plane { Point, Segment }
 import ./polygon { Problem }
+import ./site_search { OutwardSearch }
 import ./site_tree { SiteTree }
 import ./taper { Taper }
 
@@ -45,7 +46,7 @@ pub fn why_unreachable(border: Border, hole: Size) -> Problem {
 
 fn edges_near(border: Border, tree: SiteTree, segment: Segment) -> List<Size> {
   taper = Taper.of_segment(border, segment)
-  var search = tree.search(segment.start), edges = List<Size>()
+  var search = OutwardSearch.new(tree, segment.start), edges = List<Size>()
   while search.next(cluster => taper.may_touch(cluster.bounds)) is some(site) {
     if not border.sites[site].is_corner() { edges.push(site) }
   }

@@ -5,6 +5,7 @@ import ../numbers/exact { Exact }
 import ../numbers/real { Real }
 import ../shape/border { Border, Run, Site }
 import ../shape/plane { Disc, Point, Segment }
+import ../shape/site_search { DiscSearch, OutwardSearch }
 import ../shape/site_tree { Cluster, SiteTree }
 import ./frame { Frame, Profile, Quadratic, Time }
 import ./reach { Reach }
@@ -48,7 +49,7 @@ pub fn roll(
   before_left = border.sites[course.left].previous
   if border.sites[before_left].is_smooth { trial.offer(:off_left, before_left) }
 
-  var search = tree.search(from.center), offers = 0
+  var search = OutwardSearch.new(tree, from.center), offers = 0
   while search.next(cluster => trial.may_meet(cluster)) is some(site) {
     // Closing in may have found this site already.
     if course.follows(border, site) or trial.end == :meets(site) { continue }
@@ -138,10 +139,16 @@ fn Trial.close_in(edit self, tree: SiteTree) {
   }
 }
 
+// A site that's less than this many roundings deep in a disc is a near tie. That's well over the
+// error in the disc and in a site's bounds, so it covers every site that the disc only touches.
+// There may be thousands of those, and `roll` comes to them anyway, so this only affects speed.
+const near_tie_depth = 10.0
+
 // Returns a sooner end, from whatever lies deepest in the last disc. It leaves out near ties.
 fn Trial.deepest_obstacle(self, tree: SiteTree) -> Event? {
   disc = @last_disc()
-  var search = tree.search(disc.center, radius: disc.radius - 10.0 * @border.rounding())
+  inside = Disc { ..disc, radius: disc.radius - near_tie_depth * @border.rounding() }
+  var search = DiscSearch.new(tree, inside)
   while search.next(cluster => not @course.has_behind(@border, cluster.sites)) is some(site) {
     if @course.follows(@border, site) { continue }
     if @timing(:meets(site)) is :sooner { return :meets(site) }

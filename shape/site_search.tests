@@ -1,6 +1,6 @@
 import random
 import ../shapes { round_ring }
-import ./plane { Disc }
+import ./border { Border }
 import ./polygon { Polygon }
 import ./taper { Taper }
 
@@ -8,7 +8,7 @@ fn any_point(edit rng: random.Rng) -> Point { Point { x: rng.float(), y: rng.flo
 
 fn sites_near(border: Border, taper: Taper, origin: Point) -> List<Size> {
   tree = SiteTree.new(border)
-  var search = tree.search(origin), found = List<Size>()
+  var search = OutwardSearch.new(tree, origin), found = List<Size>()
   while search.next(cluster => taper.may_touch(cluster.bounds)) is some(site) { found.push(site) }
   found
 }
@@ -59,7 +59,7 @@ test "a search finds the sites of an arc that a disc only just touches" (seed: u
   }
 }
 
-test "a search within a radius gives just the sites in that disc, nearest first" (seed: u32) {
+test "a search within a disc gives just the sites in it, nearest first" (seed: u32) {
   var rng = random.new(seed)
   rings = List.filled_by(20, _ => {
     origin = any_point(edit rng)
@@ -69,7 +69,7 @@ test "a search within a radius gives just the sites in that disc, nearest first"
   border = Border.new(Polygon { outline: rings[0], holes: rings[1..] })
   (center, radius) = (any_point(edit rng) * 2.0, rng.float())
   tree = SiteTree.new(border)
-  var search = tree.search(center, radius), found = List<F64>()
+  var search = DiscSearch.new(tree, Disc { center, radius }), found = List<F64>()
   while search.next(_ => true) is some(site) {
     found.push(border.sites[site].segment.distance_to(center))
   }
