@@ -35,7 +35,7 @@ pub type Axis {
   // The whole polygon's necks whose half-width is less than the accuracy, narrowest first.
   pub readonly unresolved_necks: List<Neck>,
   // How far rounding may have moved a point or changed a half-width.
-  rounding: F64,
+  internal readonly rounding: F64,
 }
   claim @loop_count <= @spine_size <= @branches.size
   claim @nodes.size + @loop_count == @branches.size + 1
@@ -178,7 +178,7 @@ pub fn Axis.route(self, from: Point, to: Point, kind: RouteKind, min_half_width:
   line = if @branches.is_empty() {
     Line.only(@nodes[0])
   } else {
-    chart = Chart.new(self, from, to, @rounding)
+    chart = Chart.new(self, Join.of(from, self), Join.of(to, self))
     match kind {
       :shortest => chart.shortest(min_half_width) else chart.main_channel()
       :main_channel => chart.main_channel()
@@ -252,11 +252,7 @@ spec fn Axis.is_drawn_as(self, chain: Chain, line: Line) -> Bool {
 }
 
 spec fn Axis.join_of(self, place: Point) -> AxisPoint {
-  if @branches.size == 0 {
-    @nodes[0]
-  } else {
-    Join.of(place, @branches, @unresolved_necks, @rounding).point(@branches)
-  }
+  if @branches.size == 0 { @nodes[0] } else { Join.of(place, self).point(@branches) }
 }
 
 // Says that a stroke lies along a step of some branch, with the left and right that it has that

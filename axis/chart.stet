@@ -1,6 +1,5 @@
 // The ways between two places: an axis's branches, cut where those places join them.
 
-import ../shape/plane { Point }
 import ./axis { Axis, Branch, is_on_a_branch }
 import ./chains { Link, Step, are_exits_of, exits_of }
 import ./join { Join }
@@ -28,22 +27,15 @@ internal type Chart {
   claim are_exits_of(@exits, @links) and @half_widths.size == @links.size
   claim @start < @goal < @nodes.size and are_stretches_for(@links, @stretches, @branches, @nodes)
 
-internal fn Chart.new(axis: Axis, from: Point, to: Point, rounding: F64) -> Chart {
-  proved require not axis.branches.is_empty()
+// The ways run from the first join to the last.
+internal fn Chart.new(axis: Axis, first: Join, last: Join) -> Chart {
+  proved require first.is_on(axis.branches), last.is_on(axis.branches)
 
   claim identical(result.branches, axis.branches)
-  claim identical(
-    result.nodes[result.start],
-    Join.of(from, axis.branches, axis.unresolved_necks, rounding).point(axis.branches),
-  )
-  claim identical(
-    result.nodes[result.goal],
-    Join.of(to, axis.branches, axis.unresolved_necks, rounding).point(axis.branches),
-  )
+  claim identical(result.nodes[result.start], first.point(axis.branches))
+  claim identical(result.nodes[result.goal], last.point(axis.branches))
 
   (start, goal) = (axis.nodes.size, axis.nodes.size + 1)
-  first = Join.of(from, axis.branches, axis.unresolved_necks, rounding)
-  last = Join.of(to, axis.branches, axis.unresolved_necks, rounding)
   var joins = [(first, start), (last, goal)]
   if last.spot.is_before(first.spot) { joins.swap(0, 1) }
   spec nodes = axis.nodes + [first.point(axis.branches), last.point(axis.branches)]
@@ -86,7 +78,7 @@ internal fn Chart.new(axis: Axis, from: Point, to: Point, rounding: F64) -> Char
     exits,
     start,
     goal,
-    rounding,
+    rounding: axis.rounding,
     nodes: proof_only(nodes),
   }
 }

@@ -2,29 +2,46 @@
 
 import ../shape/plane { Point, distance }
 import ../shape/polygon { max_scale }
-import ./axis { Branch }
+import ./axis { Axis, Branch }
 import ./line { AxisPoint, Line, Spot }
-import ./necks { Neck }
 
 internal data Join { branch: Size, spot: Spot }
 
 // From this far, any shape is just a speck, and yet the square of the distance fits in a float.
 const horizon = 1e30 * max_scale
 
-// Returns where the distance from a finite place, less the half-width, is least.
-internal fn Join.of(place: Point, branches: [Branch], necks: [Neck], rounding: F64) -> Join {
+// A finite place joins the axis where its distance, less the half-width, is least. At a thin neck,
+// rounding can't tell the neck's own disc from those beside it, so the neck is chosen outright.
+internal fn Join.of(place: Point, axis: Axis) -> Join {
+  require not axis.branches.is_empty()
+
+  claim result.is_on(axis.branches)
+
+  Join.at_neck(place, axis) else Join.with_least_gap(place, axis.branches, axis.rounding)
+}
+
+// Returns none unless the place is at an unresolved neck that hasn't been pruned off. If it hasn't,
+// then some branch has a point at the neck's exact position.
+fn Join.at_neck(place: Point, axis: Axis) -> Join? {
+  claim if result is some(join) { join.is_on(axis.branches) }
+
+  neck = try axis.unresolved_necks.first_where(neck => neck.is_at(place, axis.rounding))
+  for branch, Branch { line, .. } in axis.branches {
+    index = line.points.find_where(point => point.position == neck.position) else continue
+    return Join { branch, spot: Spot.at(index) }
+  }
+
+  none
+}
+
+// The gap is the distance from the place, less the half-width.
+fn Join.with_least_gap(place: Point, branches: [Branch], rounding: F64) -> Join {
   require not branches.is_empty()
 
   claim result.is_on(branches)
 
-  // A place at a neck has to join there, though the discs beside a thin one may tie with its own.
-  neck = necks.first_where(neck => distance(neck.position, place) <= rounding)
-  if neck is some(Neck { position, .. }) and Join.at(position, branches) is some(join) {
-    return join
-  }
-
-  reach = place.max_abs_component()
-  viewpoint = if reach > horizon { place * (horizon / reach) } else { place }
+  magnitude = place.max_abs_component()
+  viewpoint = if magnitude > horizon { place * (horizon / magnitude) } else { place }
   landmark = branches[0].line.start().position
 
   var best = Join { branch: 0, spot: Spot.at(0) }, least = F64.infinity()
@@ -41,18 +58,6 @@ internal fn Join.of(place: Point, branches: [Branch], necks: [Neck], rounding: F
   }
 
   best
-}
-
-// Returns none unless one of the branches has a point at just this position.
-fn Join.at(position: Point, branches: [Branch]) -> Join? {
-  claim if result is some(join) { join.is_on(branches) }
-
-  for branch, Branch { line, .. } in branches {
-    index = line.points.find_where(point => point.position == position) else continue
-    return Join { branch, spot: Spot.at(index) }
-  }
-
-  none
 }
 
 internal spec fn Join.is_on(self, branches: [Branch]) -> Bool {

@@ -6,8 +6,7 @@ import ../shapes { Family, Treatment, box, generated, heading, solid, subdivided
 
 fn join_in(polygon: Polygon, place: Point, accuracy: F64 = 0.001) -> AxisPoint {
   axis = medial_axis(polygon, accuracy)
-  Join { branch, spot } =
-    Join.of(place, axis.branches, axis.unresolved_necks, rules.rounding(polygon))
+  Join { branch, spot } = Join.of(place, axis)
   axis.branches[branch].line.point_at(spot)
 }
 

@@ -1,11 +1,14 @@
-// Finds the necks of a shape: the places from which it widens in both directions.
+// The necks of a shape, which are the places from which it widens in both directions.
 
 import graph { UnionFind }
-import ../shape/plane { Point }
+import ../shape/plane { Point, distance }
 import ./axis { Branch }
-import ./line { AxisPoint, Sides }
+import ./line { AxisPoint, Line, Sides }
 
 // A neck's narrowest point, and the parts of the border that face each other there.
+//
+// Its position is exactly that of a point of one of the whole axis's lines. Joins and routes rely
+// on that, since they look for it among those points with no tolerance.
 pub data Neck { position: Point, half_width: F64, sides: Sides }
 
 // A step of a branch's line. The ends are numbered over all the points of all the lines.
@@ -52,3 +55,36 @@ internal fn necks_of(nodes: [AxisPoint], branches: [Branch], rounding: F64) -> L
 
   necks.reversed()
 }
+
+// A place is at a neck if it's only rounding away.
+internal fn Neck.is_at(self, place: Point, rounding: F64) -> Bool {
+  distance(@position, place) <= rounding
+}
+
+// Returns the necks that a route's line meets, in order.
+internal fn necks_along(line: Line, necks: [Neck], rounding: F64) -> List<Neck> {
+  var waiting = Map<PositionKey, List<Neck>>()
+  for neck in necks {
+    meeting_point = neck.meeting_point(line, rounding)
+    waiting.get_or_insert(key_of(meeting_point), []).push(neck)
+  }
+
+  var met = List<Neck>()
+  for point in line.points {
+    if waiting.swap_remove(key_of(point.position)) is some(here) { met.extend(here) }
+  }
+
+  met
+}
+
+// Returns the position that a route's line has to have among its points, to meet this neck. A line
+// that runs through the neck has its exact position, but one that ends at it may stop just short.
+fn Neck.meeting_point(self, line: Line, rounding: F64) -> Point {
+  ends = [line.start().position, line.end().position]
+  ends.first_where(end => @is_at(end, rounding)) else @position
+}
+
+type PositionKey = (u64, u64)
+
+// Adding 0 turns -0 into 0.
+fn key_of(point: Point) -> PositionKey { ((point.x + 0.0).bits(), (point.y + 0.0).bits()) }

@@ -2,7 +2,7 @@
 
 import ../shape/plane { Point }
 import ./line { AxisPoint, Line, Sides }
-import ./necks { Neck }
+import ./necks { Neck, necks_along }
 
 pub type RouteKind =
   // The least length along the lines.
@@ -75,24 +75,3 @@ pub fn Route.at(self, distance: F64) -> RoutePoint? {
 
   RoutePoint { position, half_width, sides: @line.sides.get(step) }
 }
-
-// Each neck is at one of the points of a branch's line, so it can be looked up exactly. But a route
-// may end just short of such a point, so a neck that's within `rounding` of an end is met there.
-fn necks_along(line: Line, necks: [Neck], rounding: F64) -> List<Neck> {
-  ends = [line.start().position, line.end().position]
-  var waiting = necks.group_by(neck => {
-    key_of(
-      ends.first_where(end => plane.distance(end, neck.position) <= rounding) else neck.position
-    )
-  })
-
-  var met = List<Neck>()
-  for point in line.points {
-    if waiting.swap_remove(key_of(point.position)) is some(here) { met.extend(here) }
-  }
-
-  met
-}
-
-// Adding 0 turns -0 into 0.
-fn key_of(point: Point) -> (u64, u64) { ((point.x + 0.0).bits(), (point.y + 0.0).bits()) }
