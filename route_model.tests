@@ -7,41 +7,38 @@ import ./model
 import ./rules
 import ./shapes { Family, Treatment }
 
-type Reach { start: AxisPoint, end: AxisPoint, sides: Sides }
+// One step of a line.
+type Leg { start: AxisPoint, end: AxisPoint, sides: Sides }
 type Link { from: Size, to: Size, length: F64, half_width: F64 }
-type Model { reaches: List<Reach>, nodes: List<AxisPoint>, links: List<Link> }
+type Model { legs: List<Leg>, nodes: List<AxisPoint>, links: List<Link> }
 
-fn Reach.reversed(self) -> Reach {
-  Reach { start: @end, end: @start, sides: Sides { left: @sides.right, right: @sides.left } }
+fn Leg.reversed(self) -> Leg {
+  Leg { start: @end, end: @start, sides: Sides { left: @sides.right, right: @sides.left } }
 }
 
-fn Reach.length(self) -> F64 { (@end.position - @start.position).length() }
+fn Leg.length(self) -> F64 { (@end.position - @start.position).length() }
 
-fn Reach.nearest_to(self, place: Point) -> AxisPoint {
+fn Leg.nearest_to(self, place: Point) -> AxisPoint {
   if @length() == 0.0 { return @start }
 
   edge = model.Edge { ring: 0, index: 0, start: @start.position, end: @end.position }
   rules.mixed(@start, @end, (edge.nearest_to(place) - @start.position).length() / @length())
 }
 
-fn reaches_of(points: [AxisPoint], sides: [Sides]) -> List<Reach> {
-  List.filled_by(sides.size, at => Reach {
-    start: points[at],
-    end: points[at + 1],
-    sides: sides[at],
-  })
+fn legs_of(points: [AxisPoint], sides: [Sides]) -> List<Leg> {
+  List.filled_by(sides.size, at => Leg { start: points[at], end: points[at + 1], sides: sides[at] })
 }
 
 // Expects the joins to be on the axis, and cuts it there.
 fn Model.new(axis: Axis, joins: [AxisPoint], noise: F64) -> Model {
-  var nodes = copy axis.nodes, reaches = List<Reach>(), pairs = List<(Size, Size)>()
+  var nodes = copy axis.nodes, legs = List<Leg>(), pairs = List<(Size, Size)>()
   for branch in axis.branches {
     var from = branch.from
-    for at, reach in reaches_of(branch.line.points, branch.line.sides) {
+    for at, leg in legs_of(branch.line.points, branch.line.sides) {
       is_last = at == branch.line.sides.size - 1
       to = if is_last { branch.to } else { nodes.size }
-      if not is_last { nodes.push(reach.end) }
-      reaches.push(reach)
+      if not is_last { nodes.push(leg.end) }
+      legs.push(leg)
       pairs.push((from, to))
       from = to
     }
@@ -50,13 +47,13 @@ fn Model.new(axis: Axis, joins: [AxisPoint], noise: F64) -> Model {
   for join in joins {
     if nodes.has(join) { continue }
 
-    nearest = reaches.map(reach => reach.nearest_to(join.position))
+    nearest = legs.map(leg => leg.nearest_to(join.position))
     at = nearest.find_min_by(point => (point.position - join.position).length())
       else panic("a join is off the axis")
     expect is_near(nearest[at], join, noise)
-    reaches.push(Reach { ..reaches[at], start: join })
+    legs.push(Leg { ..legs[at], start: join })
     pairs.push((nodes.size, pairs[at].1))
-    reaches[at].end = join
+    legs[at].end = join
     pairs[at].1 = nodes.size
     nodes.push(join)
   }
@@ -64,11 +61,11 @@ fn Model.new(axis: Axis, joins: [AxisPoint], noise: F64) -> Model {
   var links = List<Link>()
   for at, (from, to) in pairs {
     half_width = min(nodes[from].half_width, nodes[to].half_width)
-    links.push(Link { from, to, length: reaches[at].length(), half_width })
+    links.push(Link { from, to, length: legs[at].length(), half_width })
   }
 
   links += links.reversed().map(link => Link { ..link, from: link.to, to: link.from })
-  Model { reaches, nodes, links }
+  Model { legs, nodes, links }
 }
 
 fn is_near(a: AxisPoint, b: AxisPoint, noise: F64) -> Bool {
@@ -119,20 +116,20 @@ fn ends(route: Route) -> [AxisPoint; 2] {
 
 // Rule 10, and what a route says of itself.
 fn expect_on_the_axis(route: Route, plain: Model, noise: F64) {
-  var unused = copy plain.reaches, passed = 0.0
-  for reach in reaches_of(route.line.points, route.line.sides) {
-    at = unused.find_where(other => other == reach or other == reach.reversed())
+  var unused = copy plain.legs, passed = 0.0
+  for leg in legs_of(route.line.points, route.line.sides) {
+    at = unused.find_where(other => other == leg or other == leg.reversed())
       else panic("a step is off the axis, or is taken twice")
     unused.remove(at)
 
-    if reach.length() > 1e-6 {
-      mark = route.at(passed + 0.3 * reach.length()) else panic("expected a point")
+    if leg.length() > 1e-6 {
+      mark = route.at(passed + 0.3 * leg.length()) else panic("expected a point")
       found = AxisPoint { position: mark.position, half_width: mark.half_width }
-      expect is_near(found, rules.mixed(reach.start, reach.end, 0.3), noise)
-      expect mark.sides == reach.sides
+      expect is_near(found, rules.mixed(leg.start, leg.end, 0.3), noise)
+      expect mark.sides == leg.sides
     }
 
-    passed += reach.length()
+    passed += leg.length()
   }
 
   expect route.length.is_near(passed, noise)

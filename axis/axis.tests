@@ -48,14 +48,14 @@ test "a pruned axis still has the whole polygon's area and necks" {
   }
 }
 
-fn Axis.routes(self) -> Text {
+fn Axis.xs_along_lines(self) -> Text {
   "{@lines().map(line => line.points.map(point => point.position.x))}"
 }
 
 test "lines run on through the nodes that are no longer forks" {
-  expect sample().routes() == "[[0, 1, 2, 4], [0, 0], [0, 3]]"
-  expect sample().pruned(3.0).routes() == "[[0, 1, 2], [0, 0]]"
-  expect Axis.new([node(7)], [], 0, 0, 1.0, [], 0.0).routes() == "[[7]]"
+  expect sample().xs_along_lines() == "[[0, 1, 2, 4], [0, 0], [0, 3]]"
+  expect sample().pruned(3.0).xs_along_lines() == "[[0, 1, 2], [0, 0]]"
+  expect Axis.new([node(7)], [], 0, 0, 1.0, [], 0.0).xs_along_lines() == "[[7]]"
 }
 
 test "a reversed line swaps its sides" {

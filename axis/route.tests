@@ -1,3 +1,6 @@
+// What a Route measures along a line that's made by hand. Finding routes is tested at the project's
+// top, in route_examples.tests and route_model.tests.
+
 import ../shape/polygon { Place }
 
 fn point(x: F64, y: F64, half_width: F64) -> AxisPoint {

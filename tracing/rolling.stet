@@ -36,6 +36,8 @@ pub data Stop {
 // `from` is the disc at the start of the course. What stops it is nearly always among the nearest
 // few sites. If `patience` of those aren't enough, then it may be crossing open water, with any
 // number of sites nearer than the one that it meets. So it closes in on that one first.
+//
+// Only a test sets `patience`, to make a disc close in even in a small shape.
 pub fn roll(
   border: Border,
   tree: SiteTree,
@@ -52,7 +54,7 @@ pub fn roll(
   var search = OutwardSearch.new(tree, from.center), offers = 0
   while search.next(cluster => trial.may_meet(cluster)) is some(site) {
     // Closing in may have found this site already.
-    if course.follows(border, site) or trial.end == :meets(site) { continue }
+    if course.is_own_or_joined(border, site) or trial.end == :meets(site) { continue }
 
     trial.offer(:meets(site), site)
     offers += 1
@@ -63,7 +65,7 @@ pub fn roll(
 }
 
 // Says whether a site is one of the course's two, or is joined to one of them.
-fn Course.follows(self, border: Border, site: Size) -> Bool {
+fn Course.is_own_or_joined(self, border: Border, site: Size) -> Bool {
   [@right, @left].any(own => {
     own == site or border.is_joined(own, site) or border.is_joined(site, own)
   })
@@ -150,7 +152,7 @@ fn Trial.deepest_obstacle(self, tree: SiteTree) -> Event? {
   inside = Disc { ..disc, radius: disc.radius - near_tie_depth * @border.rounding() }
   var search = DiscSearch.new(tree, inside)
   while search.next(cluster => not @course.has_behind(@border, cluster.sites)) is some(site) {
-    if @course.follows(@border, site) { continue }
+    if @course.is_own_or_joined(@border, site) { continue }
     if @timing(:meets(site)) is :sooner { return :meets(site) }
 
     // Of all the edges around a bay, it may land on just one. But it can't pass the others' ends.

@@ -44,7 +44,7 @@ pub fn roll_plainly(border: Border, course: Course, from: Disc) -> Stop {
   if border.sites[course.right].is_smooth { trial.touched.push(border.sites[course.right].next) }
   for site in 0..border.sites.size {
     if border.is_joined(site, course.left) { trial.offer(:off_left, site) }
-    if not course.follows(border, site) { trial.offer(:meets(site), site) }
+    if not course.is_own_or_joined(border, site) { trial.offer(:meets(site), site) }
   }
 
   trial.stop()

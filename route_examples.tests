@@ -1,4 +1,4 @@
-// Routes through shapes whose answers are known.
+// Routes through shapes whose answers are known. route_model.tests has the generated ones.
 
 import ./centerlines {
   Axis, AxisPoint, Place, Point, Polygon, Route, RouteKind, Sides, medial_axis,
