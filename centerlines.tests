@@ -1,7 +1,7 @@
 import random
-import ./model
-import ./rules
-import ./shapes {
+import ./helpers/model
+import ./helpers/rules
+import ./helpers/shapes {
   Family, Treatment, box, generated, letter_l, moved, round_ring, solid, subdivided,
 }
 

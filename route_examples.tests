@@ -3,9 +3,9 @@
 import ./centerlines {
   Axis, AxisPoint, Place, Point, Polygon, Route, RouteKind, Sides, medial_axis,
 }
-import ./model
-import ./rules
-import ./shapes { box, heading, ring, solid, turned_by }
+import ./helpers/model
+import ./helpers/rules
+import ./helpers/shapes { box, heading, ring, solid, turned_by }
 
 fn at(x: F64, y: F64) -> Point { Point { x, y } }
 

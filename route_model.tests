@@ -3,9 +3,9 @@
 
 import random { Rng }
 import ./centerlines { Axis, AxisPoint, Point, Polygon, Route, RouteKind, Sides, medial_axis }
-import ./model
-import ./rules
-import ./shapes { Family, Treatment }
+import ./helpers/model
+import ./helpers/rules
+import ./helpers/shapes { Family, Treatment }
 
 // One step of a line.
 type Leg { start: AxisPoint, end: AxisPoint, sides: Sides }

@@ -2,9 +2,9 @@
 
 import random
 import ./centerlines { AxisPoint, Line, Place, Point, Polygon, Sides, medial_axis }
-import ./rules
-import ./model
-import ./shapes { Family, Treatment, box, ring, round_ring, solid }
+import ./helpers/rules
+import ./helpers/model
+import ./helpers/shapes { Family, Treatment, box, ring, round_ring, solid }
 
 fn at(x: F64, y: F64) -> Point { Point { x, y } }
 

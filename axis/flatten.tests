@@ -1,7 +1,7 @@
-import ../rules
+import ../helpers/rules
 import ../shape/polygon { Polygon }
 import ../shape/site_tree { SiteTree }
-import ../shapes { Family, Treatment, generated, solid }
+import ../helpers/shapes { Family, Treatment, generated, solid }
 import ../tracing/skeleton { Skeleton }
 
 fn lines_of(polygon: Polygon, accuracy: F64) -> List<Line> {

@@ -1,8 +1,10 @@
 import random
 import ../centerlines { medial_axis }
-import ../rules
+import ../helpers/rules
 import ../shape/polygon { Polygon }
-import ../shapes { Family, Treatment, box, generated, heading, solid, subdivided, turned_by }
+import ../helpers/shapes {
+  Family, Treatment, box, generated, heading, solid, subdivided, turned_by,
+}
 
 fn join_in(polygon: Polygon, place: Point, accuracy: F64 = 0.001) -> AxisPoint {
   axis = medial_axis(polygon, accuracy)

@@ -1,7 +1,7 @@
 import ../centerlines { medial_axis }
-import ../model
+import ../helpers/model
 import ../shape/polygon { Place, Polygon }
-import ../shapes { Family, Treatment, box, generated, letter_l, moved, ring, solid, warped }
+import ../helpers/shapes { Family, Treatment, box, generated, letter_l, moved, ring, solid, warped }
 
 fn necks_in(polygon: Polygon, accuracy: F64) -> List<Neck> {
   medial_axis(polygon, accuracy).unresolved_necks

@@ -1,7 +1,7 @@
-import ../model
+import ../helpers/model
 import ../shape/polygon { Polygon }
 import ../shape/site_tree { SiteTree }
-import ../shapes { Family, Treatment, box, generated, solid }
+import ../helpers/shapes { Family, Treatment, box, generated, solid }
 
 fn network_of(polygon: Polygon) -> Network {
   border = Border.new(polygon)

@@ -3,9 +3,9 @@
 
 import random
 import ../centerlines { Axis, Branch, Line, Point, Polygon, medial_axis }
-import ../model
-import ../rules
-import ../shapes { Family, Treatment, box, generated, ring, warped }
+import ../helpers/model
+import ../helpers/rules
+import ../helpers/shapes { Family, Treatment, box, generated, ring, warped }
 import ./chains { Step }
 
 // A branch, taken in one direction.

@@ -1,4 +1,4 @@
-import ../shapes { box, letter_l, solid }
+import ../helpers/shapes { box, letter_l, solid }
 
 // Lists the sites, with a dot for each convex corner.
 fn spelled(polygon: Polygon) -> Text {

@@ -1,5 +1,5 @@
 import random
-import ../shapes { heading }
+import ../helpers/shapes { heading }
 
 // The points are scattered, on a small grid, nearly in line, on an arc, or next to nothing apart.
 fn any_points(edit rng: random.Rng) -> List<Point> {

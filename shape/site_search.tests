@@ -1,5 +1,5 @@
 import random
-import ../shapes { round_ring }
+import ../helpers/shapes { round_ring }
 import ./border { Border }
 import ./polygon { Polygon }
 import ./taper { Taper }

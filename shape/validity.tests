@@ -1,7 +1,7 @@
 import random
 import ../centerlines { medial_axis }
-import ../model
-import ../shapes { box, generated, ring, with_random_change }
+import ../helpers/model
+import ../helpers/shapes { box, generated, ring, with_random_change }
 import ./polygon { Place, Polygon }
 
 fn check(outline: List<Point>, holes: List<List<Point>>) {

@@ -1,5 +1,5 @@
 import ../numbers/exact { Exact }
-import ../shapes { solid }
+import ../helpers/shapes { solid }
 
 fn fraction(top: F64, bottom: F64) -> Time<Exact> {
   Time { top: Exact.of(top), bottom: Exact.of(bottom) }

@@ -1,6 +1,6 @@
 import ../shape/plane { Point, distance }
 import ../shape/polygon { Polygon }
-import ../shapes { box, letter_l, solid }
+import ../helpers/shapes { box, letter_l, solid }
 
 // Rolls out of the polygon's first corner, which has to be at the origin.
 fn first_stop(polygon: Polygon) -> Stop {

@@ -1,8 +1,8 @@
 import random
-import ../model
+import ../helpers/model
 import ../shape/plane { Point }
 import ../shape/polygon { Polygon }
-import ../shapes { Family, Treatment, box, generated, letter_l }
+import ../helpers/shapes { Family, Treatment, box, generated, letter_l }
 
 fn skeleton_of(polygon: Polygon) -> Skeleton {
   border = Border.new(polygon)

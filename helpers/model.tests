@@ -1,7 +1,7 @@
 // Slow, plain geometry for the tests to compare with. It calls nothing of the package's.
 
-import ./shape/plane { Point }
-import ./shape/polygon { Place, Polygon, Side }
+import ../shape/plane { Point }
+import ../shape/polygon { Place, Polygon, Side }
 
 pub data Edge { ring: Size, index: Size, start: Point, end: Point }
 

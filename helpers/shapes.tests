@@ -3,8 +3,8 @@
 import math { tau }
 import random { Rng }
 import ./model
-import ./shape/plane { Point }
-import ./shape/polygon { Polygon }
+import ../shape/plane { Point }
+import ../shape/polygon { Polygon }
 
 // Makes a ring from x, y, x, y and so on.
 pub fn ring(numbers: [F64]) -> List<Point> {

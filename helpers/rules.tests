@@ -1,11 +1,11 @@
 // The rules in NOTES.md, as checks against the model.
 
 import graph
-import ./axis/axis { Axis }
-import ./axis/line { AxisPoint, Line }
+import ../axis/axis { Axis }
+import ../axis/line { AxisPoint, Line }
 import ./model
-import ./shape/plane { Point }
-import ./shape/polygon { Polygon }
+import ../shape/plane { Point }
+import ../shape/polygon { Polygon }
 
 // What rounding alone may add to an error.
 pub fn rounding(polygon: Polygon) -> F64 {
