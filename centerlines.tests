@@ -1,5 +1,6 @@
 import random
 import ./helpers/model
+import ./helpers/points { is_at }
 import ./helpers/rules
 import ./helpers/shapes {
   Family, Treatment, box, generated, letter_l, moved, round_ring, solid, subdivided,
@@ -21,8 +22,6 @@ fn spine_tips(polygon: Polygon) -> Text {
   rounded = tips.map(tip => (tip.x.round_to(1) + 0.0, tip.y.round_to(1) + 0.0))
   "{rounded.sorted_by(tip => tip)}"
 }
-
-fn is_at(point: Point, x: F64, y: F64) -> Bool { plane.distance(point, Point { x, y }) <= 0.001 }
 
 // Expects the spine to have just these tips, once the shape is turned and the spine is turned back.
 fn expect_tips(polygon: Polygon, expected: [F64], angle: F64 = 0.0) {
@@ -313,7 +312,7 @@ test "the spine doesn't veer toward the small fork in a clipped corner" {
 test "a limb that's just as long as it's wide is all cap, however it's rounded" {
   angle = F64(each(0..12))
   triangle = Polygon { outline: round_ring(3, _ => 1.0) }
-  turned = moved(triangle, point => point.rotate(Point { x: angle.cos(), y: angle.sin() }) + 100.0)
+  turned = moved(shapes.turned_by(triangle, angle), point => point + 100.0)
   expect spine_tips(turned) == "[(100, 100)]"
 }
 

@@ -4,12 +4,9 @@ import ./centerlines {
   Axis, AxisPoint, Place, Point, Polygon, Route, RouteKind, Sides, medial_axis,
 }
 import ./helpers/model
+import ./helpers/points { at, is_at }
 import ./helpers/rules
-import ./helpers/shapes { box, heading, ring, solid, turned_by }
-
-fn at(x: F64, y: F64) -> Point { Point { x, y } }
-
-fn is_at(point: Point, x: F64, y: F64) -> Bool { (point - at(x, y)).length() <= 0.01 }
+import ./helpers/shapes { bar, box, heading, ring, solid, turned_by }
 
 fn axis_of(polygon: Polygon) -> Axis { medial_axis(polygon, 0.001) }
 
@@ -20,8 +17,6 @@ fn expect_ends(route: Route, from: Point, to: Point, length: F64) {
   expect is_at(points[0], from.x, from.y) and is_at(points[points.size - 1], to.x, to.y)
   expect route.length.is_near(length, 0.01)
 }
-
-fn bar() -> Polygon { Polygon { outline: box(0, 0, 100, 10) } }
 
 fn edges(left: Size, right: Size) -> Sides {
   Sides {
@@ -73,8 +68,7 @@ test "a route uses only what its axis still has" {
 
 test "a route from a lake's shore to the creek behind it goes the long way" {
   kind = each(RouteKind.all)
-  lake = solid([0, 0, 100, 0, 100, 44, 10, 44, 10, 42, 98, 42, 98, 40, 0, 40])
-  route = axis_of(lake).route(at(50, 39), at(50, 43), kind)
+  route = axis_of(shapes.lake_with_a_creek()).route(at(50, 39), at(50, 43), kind)
   expect_ends(route, at(50, 20), at(50, 43), length: 109.45)
   expect route.narrowest.half_width.is_near(1.0, 0.01)
 }
@@ -227,8 +221,9 @@ test "a route to a neck that's been pruned off ends short of it, and doesn't lis
   to_neck = whole.route(from, to, kind)
   expect positions(to_neck).last() == neck.position and to_neck.unresolved_necks == [neck]
 
+  // The pond's opening draws the spine a little off the bar's middle.
   on_spine = whole.spine().route(from, to, kind)
-  expect_ends(on_spine, from, at(50, 5), length: 40)
+  expect_ends(on_spine, from, at(50, 5.002), length: 40)
   expect whole.spine().unresolved_necks == [neck] and on_spine.unresolved_necks.is_empty()
 }
 

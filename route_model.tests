@@ -4,6 +4,7 @@
 import random { Rng }
 import ./centerlines { Axis, AxisPoint, Point, Polygon, Route, RouteKind, Sides, medial_axis }
 import ./helpers/model
+import ./helpers/points { is_near, mixed, nearest_on }
 import ./helpers/rules
 import ./helpers/shapes { Family, Treatment }
 
@@ -17,13 +18,6 @@ fn Leg.reversed(self) -> Leg {
 }
 
 fn Leg.length(self) -> F64 { (@end.position - @start.position).length() }
-
-fn Leg.nearest_to(self, place: Point) -> AxisPoint {
-  if @length() == 0.0 { return @start }
-
-  edge = model.Edge { ring: 0, index: 0, start: @start.position, end: @end.position }
-  rules.mixed(@start, @end, (edge.nearest_to(place) - @start.position).length() / @length())
-}
 
 fn legs_of(points: [AxisPoint], sides: [Sides]) -> List<Leg> {
   List.filled_by(sides.size, at => Leg { start: points[at], end: points[at + 1], sides: sides[at] })
@@ -47,7 +41,7 @@ fn Model.new(axis: Axis, joins: [AxisPoint], noise: F64) -> Model {
   for join in joins {
     if nodes.has(join) { continue }
 
-    nearest = legs.map(leg => leg.nearest_to(join.position))
+    nearest = legs.map(leg => nearest_on(leg.start, leg.end, join.position))
     at = nearest.find_min_by(point => (point.position - join.position).length())
       else panic("a join is off the axis")
     expect is_near(nearest[at], join, noise)
@@ -66,10 +60,6 @@ fn Model.new(axis: Axis, joins: [AxisPoint], noise: F64) -> Model {
 
   links += links.reversed().map(link => Link { ..link, from: link.to, to: link.from })
   Model { legs, nodes, links }
-}
-
-fn is_near(a: AxisPoint, b: AxisPoint, noise: F64) -> Bool {
-  (a.position - b.position).length() <= noise and a.half_width.is_near(b.half_width, noise)
 }
 
 fn number_in(nodes: [AxisPoint], point: AxisPoint) -> Size {
@@ -125,7 +115,7 @@ fn expect_on_the_axis(route: Route, plain: Model, noise: F64) {
     if leg.length() > 1e-6 {
       mark = route.at(passed + 0.3 * leg.length()) else panic("expected a point")
       found = AxisPoint { position: mark.position, half_width: mark.half_width }
-      expect is_near(found, rules.mixed(leg.start, leg.end, 0.3), noise)
+      expect is_near(found, mixed(leg.start, leg.end, 0.3), noise)
       expect mark.sides == leg.sides
     }
 

@@ -2,15 +2,9 @@
 
 import random
 import ./centerlines { AxisPoint, Line, Place, Point, Polygon, Sides, medial_axis }
+import ./helpers/points { at, is_near, point }
 import ./helpers/rules
-import ./helpers/model
 import ./helpers/shapes { Family, Treatment, box, ring, round_ring, solid }
-
-fn at(x: F64, y: F64) -> Point { Point { x, y } }
-
-fn point(x: F64, y: F64, half_width: F64) -> AxisPoint {
-  AxisPoint { position: at(x, y), half_width }
-}
 
 fn spine_of(polygon: Polygon, accuracy: F64 = 0.001) -> Line {
   [line] = medial_axis(polygon, accuracy).spine().lines() else panic("expected one line")
@@ -23,14 +17,10 @@ fn thinned(line: Line, tolerance: F64) -> List<AxisPoint> {
   points
 }
 
-fn is_near(a: AxisPoint, b: AxisPoint) -> Bool {
-  (a.position - b.position).length() <= 0.01 and a.half_width.is_near(b.half_width, 0.01)
-}
-
 // A spine may run either way.
 fn has_ends(points: [AxisPoint], a: AxisPoint, b: AxisPoint) -> Bool {
   (first, last) = (points[0], points[points.size - 1])
-  is_near(first, a) and is_near(last, b) or is_near(first, b) and is_near(last, a)
+  [(a, b), (b, a)].any(((start, end)) => is_near(first, start, 0.01) and is_near(last, end, 0.01))
 }
 
 fn divided_bar() -> Polygon {
@@ -48,7 +38,7 @@ test "a route along a rough bank is thinned to its ends" {
   axis = medial_axis(Polygon { outline: ring([0, 0, 100, 0]) + bank.reversed() }, 0.001)
   [first, last] = thinned(axis.route(at(20, 5), at(80, 5), :main_channel).line, 0.5)
     else panic("expected two points")
-  expect is_near(first, point(20, 5, 5)) and is_near(last, point(80, 5, 5))
+  expect is_near(first, point(20, 5, 5), 0.01) and is_near(last, point(80, 5, 5), 0.01)
 }
 
 test "a straight line keeps a waist that's deeper than the tolerance" {
@@ -150,9 +140,8 @@ test "no tolerance shrinks a loop onto its island" {
 }
 
 test "a route from corner to corner isn't thinned onto the bank between them" {
-  turn = shapes.heading(F64(each(0..12)))
-  bar = shapes.moved(Polygon { outline: box(0, 0, 100, 10) }, corner => corner.rotate(turn))
-  route = medial_axis(bar, 0.001).route(at(0, 0), at(100, 0).rotate(turn), :shortest)
+  bar = shapes.turned_by(shapes.bar(), angle: F64(each(0..12)))
+  route = medial_axis(bar, 0.001).route(bar.outline[0], bar.outline[1], :shortest)
   expect thinned_inside(bar, route.line, 10).size == 3
 }
 

@@ -2,17 +2,13 @@ import random
 import ../centerlines { medial_axis }
 import ../helpers/rules
 import ../shape/polygon { Polygon }
-import ../helpers/shapes {
-  Family, Treatment, box, generated, heading, solid, subdivided, turned_by,
-}
+import ../helpers/shapes { Family, Treatment, bar, generated, heading, subdivided, turned_by }
 
 fn join_in(polygon: Polygon, place: Point, accuracy: F64 = 0.001) -> AxisPoint {
   axis = medial_axis(polygon, accuracy)
   Join { branch, spot } = Join.of(place, axis)
   axis.branches[branch].line.point_at(spot)
 }
-
-fn bar() -> Polygon { Polygon { outline: box(0, 0, 100, 10) } }
 
 fn join_in_bar(x: Int, y: Int) -> Text {
   AxisPoint { position, half_width } = join_in(bar(), Point { x: F64(x), y: F64(y) })
@@ -28,7 +24,7 @@ test join_in_bar {
 }
 
 test "a place on a lake's shore joins the lake, and not the nearer creek behind it" {
-  lake = solid([0, 0, 100, 0, 100, 44, 10, 44, 10, 42, 98, 42, 98, 40, 0, 40])
+  lake = shapes.lake_with_a_creek()
   expect distance(join_in(lake, Point { x: 50, y: 39 }).position, Point { x: 50, y: 20 }) < 1e-9
 }
 

@@ -1,7 +1,9 @@
 import ../centerlines { medial_axis }
 import ../helpers/model
 import ../shape/polygon { Place, Polygon }
-import ../helpers/shapes { Family, Treatment, box, generated, letter_l, moved, ring, solid, warped }
+import ../helpers/shapes {
+  Family, Treatment, box, generated, letter_l, ring, solid, turned_by, warped,
+}
 
 fn necks_in(polygon: Polygon, accuracy: F64) -> List<Neck> {
   medial_axis(polygon, accuracy).unresolved_necks
@@ -24,7 +26,7 @@ test "an even corridor is one neck, even when rounding has roughened it" {
   half = ring([-9, -3, -3, -3, -3, -0.1, -2, -0.1, -1, -0.1, 0.5, -0.1, 3, -0.1, 3, -3, 9, -3])
   dumbbell = Polygon { outline: half + half.map(point => -point) }
   angle = F64(each(0..12))
-  turned = moved(dumbbell, point => point.rotate(Point { x: angle.cos(), y: angle.sin() }))
+  turned = turned_by(dumbbell, angle)
   [neck] = necks_in(turned, 0.5) else panic("expected one neck")
   expect neck.half_width.is_near(0.1, 1e-12)
 }

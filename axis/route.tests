@@ -1,11 +1,8 @@
 // What a Route measures along a line that's made by hand. Finding routes is tested at the project's
 // top, in route_examples.tests and route_model.tests.
 
+import ../helpers/points { point }
 import ../shape/polygon { Place }
-
-fn point(x: F64, y: F64, half_width: F64) -> AxisPoint {
-  AxisPoint { position: Point { x, y }, half_width }
-}
 
 fn sides(step: Size) -> Sides {
   Sides { left: :edge(Place { ring: 0, index: step }), right: :edge(Place { ring: 1, index: 0 }) }

@@ -3,9 +3,10 @@
 import graph
 import ../axis/axis { Axis }
 import ../axis/line { AxisPoint, Line }
-import ./model
 import ../shape/plane { Point }
 import ../shape/polygon { Polygon }
+import ./model
+import ./points { mixed, nearest_on }
 
 // What rounding alone may add to an error.
 pub fn rounding(polygon: Polygon) -> F64 {
@@ -115,13 +116,6 @@ pub fn least_gap(axis: Axis, place: Point) -> F64 {
   least
 }
 
-pub fn mixed(a: AxisPoint, b: AxisPoint, share: F64) -> AxisPoint {
-  AxisPoint {
-    position: a.position + (b.position - a.position) * share,
-    half_width: a.half_width + (b.half_width - a.half_width) * share,
-  }
-}
-
 // Rule 13. Returns where in the line each of the thinned points is.
 pub fn expect_thinned(line: Line, thinned: [AxisPoint], tolerance: F64) -> List<Size> {
   points = line.points
@@ -144,14 +138,6 @@ pub fn expect_thinned(line: Line, thinned: [AxisPoint], tolerance: F64) -> List<
   }
 
   kept
-}
-
-fn nearest_on(start: AxisPoint, end: AxisPoint, place: Point) -> AxisPoint {
-  length = (end.position - start.position).length()
-  if length == 0.0 { return start }
-
-  step = model.Edge { ring: 0, index: 0, start: start.position, end: end.position }
-  mixed(start, end, (step.nearest_to(place) - start.position).length() / length)
 }
 
 // Rule 14. No step that replaces a stretch of the line touches the border, other than at a tip, and

@@ -17,7 +17,14 @@ pub fn box(left: F64, bottom: F64, right: F64, top: F64) -> List<Point> {
 
 pub fn solid(numbers: [F64]) -> Polygon { Polygon { outline: ring(numbers) } }
 
+pub fn bar() -> Polygon { Polygon { outline: box(0, 0, 100, 10) } }
+
 pub fn letter_l() -> Polygon { solid([0, 0, 10, 0, 10, 2, 2, 2, 2, 10, 0, 10]) }
+
+// The creek runs back behind the north shore.
+pub fn lake_with_a_creek() -> Polygon {
+  solid([0, 0, 100, 0, 100, 44, 10, 44, 10, 42, 98, 42, 98, 40, 0, 40])
+}
 
 // A ring around the origin, whose distance from it is given for each angle.
 pub fn round_ring(count: Size, radius: fn(F64) -> F64) -> List<Point> {

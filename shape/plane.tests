@@ -1,4 +1,4 @@
-fn at(x: F64, y: F64) -> Point { Point { x, y } }
+import ../helpers/points { at }
 
 test "a turn of one last place is seen" {
   nudged = 0.5.nextafter(1.0)
