@@ -3,7 +3,7 @@ import ./helpers/model
 import ./helpers/points { is_at }
 import ./helpers/rules
 import ./helpers/shapes {
-  Family, Treatment, box, generated, letter_l, moved, round_ring, solid, subdivided,
+  Family, Treatment, box, generated, letter_l, moved, one_of, round_ring, solid, subdivided,
 }
 
 fn tips_of(axis: Axis) -> List<Point> {
@@ -385,7 +385,7 @@ test "edges as short as a float's last place follow the rules" (seed: u32) {
   rings = generated(each(Family.all), :untouched, seed).rings().map(points => {
     var stuttered = List<Point>()
     for at, point in points {
-      share = [0.0, 1e-300, 3e-16, 1e-15, 1e-12][rng.below(5)]
+      share = one_of([0.0, 1e-300, 3e-16, 1e-15, 1e-12], edit rng)
       stuttered.extend([point, point.mix(points[(at + 1) % points.size], share)])
     }
 
@@ -399,7 +399,7 @@ test "rings that miss each other by next to nothing follow the rules" (seed: u32
   var rng = random.new(seed)
   valid = generated(:lattice, :untouched, seed)
   for _ in 0..8 {
-    jitter = [2e-15, 1e-13, 1e-8][rng.below(3)]
+    jitter = one_of([2e-15, 1e-13, 1e-8], edit rng)
     touching = shapes.with_random_change(valid, edit rng)
     polygon = moved(touching, point => point + Point { x: rng.float(), y: rng.float() } * jitter)
     expect_rules_if_valid(polygon, 0.01)

@@ -6,7 +6,7 @@ import ./centerlines { Axis, AxisPoint, Point, Polygon, Route, RouteKind, Sides,
 import ./helpers/model
 import ./helpers/points { is_near, mixed, nearest_on }
 import ./helpers/rules
-import ./helpers/shapes { Family, Treatment }
+import ./helpers/shapes { Family, Treatment, one_of }
 
 // One step of a line.
 type Leg { start: AxisPoint, end: AxisPoint, sides: Sides }
@@ -180,13 +180,13 @@ fn any_place(polygon: Polygon, axis: Axis, edit rng: Rng) -> Point {
 
   border = model.edges(polygon)
   edge = border[rng.below(border.size)]
-  offset = Point { x: rng.float() - 0.5, y: rng.float() - 0.5 } * [0.0, 1.0, 6.0][rng.below(3)]
+  offset = Point { x: rng.float() - 0.5, y: rng.float() - 0.5 } * one_of([0.0, 1.0, 6.0], edit rng)
   edge.start.mix(edge.end, F64(rng.below(4)) / 4.0) + offset
 }
 
 fn expect_routes_as_modeled(polygon: Polygon, edit rng: Rng) {
-  whole = medial_axis(polygon, accuracy: [0.05, 0.6, 100.0][rng.below(3)])
-  axis = whole.pruned([0.0, 1.0, F64.infinity()][rng.below(3)])
+  whole = medial_axis(polygon, accuracy: one_of([0.05, 0.6, 100.0], edit rng))
+  axis = whole.pruned(one_of([0.0, 1.0, F64.infinity()], edit rng))
   (from, to) = (any_place(polygon, whole, edit rng), any_place(polygon, whole, edit rng))
   (shortest, channel) = (axis.route(from, to, :shortest), axis.route(from, to, :main_channel))
 
@@ -233,7 +233,7 @@ fn expect_routes_as_modeled(polygon: Polygon, edit rng: Rng) {
 
 test "routes through any shape agree with the model" (seed: u32) {
   var rng = random.new(seed)
-  polygon = shapes.generated(each(Family.all), Treatment.all[rng.below(5)], seed)
+  polygon = shapes.generated(each(Family.all), one_of(Treatment.all, edit rng), seed)
   expect_routes_as_modeled(polygon, edit rng)
 }
 
@@ -258,13 +258,13 @@ test "a route with no least half-width gets through gaps that are lost in roundi
 
 // The places are the neck's own position, and others that are only rounding away from it.
 fn expect_routes_to_list_their_necks(polygon: Polygon, whole: Axis, edit rng: Rng) {
-  axis = whole.pruned([0.0, 1.0, F64.infinity()][rng.below(3)])
+  axis = whole.pruned(one_of([0.0, 1.0, F64.infinity()], edit rng))
   positions = axis.lines().flat_map(line => line.points.map(point => point.position))
   for neck in axis.unresolved_necks.filter(neck => positions.has(neck.position)) {
     slip = shapes.heading(7.0 * rng.float()) * rules.rounding(polygon) * F64(rng.below(3)) / 4.0
     (here, there) = (neck.position + slip, any_place(polygon, whole, edit rng))
     for (from, to) in [(here, there), (there, here), (here, here)] {
-      listed = axis.route(from, to, RouteKind.all[rng.below(2)]).unresolved_necks
+      listed = axis.route(from, to, one_of(RouteKind.all, edit rng)).unresolved_necks
       expect listed.count(each => each == neck) == axis.unresolved_necks.count(each => each == neck)
     }
   }
@@ -272,7 +272,7 @@ fn expect_routes_to_list_their_necks(polygon: Polygon, whole: Axis, edit rng: Rn
 
 test "a route that starts or ends at a neck lists it" (seed: u32) {
   var rng = random.new(seed)
-  polygon = shapes.generated(each(Family.all), Treatment.all[rng.below(5)], seed)
+  polygon = shapes.generated(each(Family.all), one_of(Treatment.all, edit rng), seed)
   expect_routes_to_list_their_necks(polygon, medial_axis(polygon, 3.0), edit rng)
 }
 

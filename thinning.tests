@@ -4,7 +4,7 @@ import random
 import ./centerlines { AxisPoint, Line, Place, Point, Polygon, Sides, medial_axis }
 import ./helpers/points { at, is_near, point }
 import ./helpers/rules
-import ./helpers/shapes { Family, Treatment, box, ring, round_ring, solid }
+import ./helpers/shapes { Family, Treatment, box, one_of, ring, round_ring, solid }
 
 fn spine_of(polygon: Polygon, accuracy: F64 = 0.001) -> Line {
   [line] = medial_axis(polygon, accuracy).spine().lines() else panic("expected one line")
@@ -162,8 +162,8 @@ test "no step cuts a corner where a coarse route's end overstates its half-width
 }
 
 fn expect_every_line_thinned(polygon: Polygon, edit rng: random.Rng) {
-  whole = medial_axis(polygon, accuracy: [0.002, 0.05, 0.6, 100.0][rng.below(4)])
-  axis = whole.pruned([0.0, 1.0, F64.infinity()][rng.below(3)])
+  whole = medial_axis(polygon, accuracy: one_of([0.002, 0.05, 0.6, 100.0], edit rng))
+  axis = whole.pruned(one_of([0.0, 1.0, F64.infinity()], edit rng))
   var lines = axis.branches.map(branch => branch.line) + axis.lines()
 
   // A route may start and end partway along a step.
@@ -186,9 +186,9 @@ fn expect_every_line_thinned(polygon: Polygon, edit rng: random.Rng) {
 test "every line of any shape is thinned within the tolerance, and inside the shape" (seed: u32) {
   var rng = random.new(seed)
   polygon = if rng.below(5) == 0 {
-    shapes.treated(shapes.canals(edit rng), Treatment.all[rng.below(5)], edit rng)
+    shapes.treated(shapes.canals(edit rng), one_of(Treatment.all, edit rng), edit rng)
   } else {
-    shapes.generated(Family.all[rng.below(4)], Treatment.all[rng.below(5)], seed)
+    shapes.generated(one_of(Family.all, edit rng), one_of(Treatment.all, edit rng), seed)
   }
 
   expect_every_line_thinned(polygon, edit rng)

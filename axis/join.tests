@@ -2,7 +2,9 @@ import random
 import ../centerlines { medial_axis }
 import ../helpers/rules
 import ../shape/polygon { Polygon }
-import ../helpers/shapes { Family, Treatment, bar, generated, heading, subdivided, turned_by }
+import ../helpers/shapes {
+  Family, Treatment, bar, generated, heading, one_of, subdivided, turned_by,
+}
 
 fn join_in(polygon: Polygon, place: Point, accuracy: F64 = 0.001) -> AxisPoint {
   axis = medial_axis(polygon, accuracy)
@@ -47,7 +49,7 @@ test "a place doesn't join a branch that only rounding made" {
 
 test "no part of the axis has a disc that's nearer to a place than its join's is" (seed: u32) {
   var rng = random.new(seed)
-  polygon = generated(each(Family.all), Treatment.all[rng.below(5)], seed)
+  polygon = generated(each(Family.all), one_of(Treatment.all, edit rng), seed)
   offset = Point { x: F64(rng.below(9) - 4), y: 8.0 * rng.float() - 4.0 } * F64(rng.below(3))
   place = polygon.outline[rng.below(polygon.outline.size)] + offset
 

@@ -44,6 +44,8 @@ pub fn turned_by(polygon: Polygon, angle: F64) -> Polygon {
   moved(polygon, point => point.rotate(heading(angle)))
 }
 
+pub fn one_of<T: Copy>(choices: [T], edit rng: Rng) -> T { choices[rng.below(choices.size)] }
+
 // Most of these are full of ties.
 pub type Family = lattice | skyline | gear | blob
 
@@ -155,7 +157,7 @@ pub fn canals(edit rng: Rng) -> Polygon {
   (columns, rows) = (1 + rng.below(3), 1 + rng.below(3))
   holes = List.filled_by(columns * rows, i => {
     (x, y) = (F64(1 + 5 * (i % columns)), F64(1 + 5 * (i / columns)))
-    insets = List.filled_by(4, _ => [0.0, 0.0, 0.0, 1.0][rng.below(4)])
+    insets = List.filled_by(4, _ => one_of([0.0, 0.0, 0.0, 1.0], edit rng))
     var block = box(x + insets[0], y + insets[1], x + 4.0 - insets[2], y + 4.0 - insets[3])
     if rng.below(3) == 0 { block.insert(1, Point { x: x + 2.0, y: y - 0.5 }) }
     block

@@ -2,7 +2,7 @@ import random
 import ../helpers/model
 import ../shape/plane { Point }
 import ../shape/polygon { Polygon }
-import ../helpers/shapes { Family, Treatment, box, generated, letter_l }
+import ../helpers/shapes { Family, Treatment, box, generated, letter_l, one_of }
 
 fn skeleton_of(polygon: Polygon) -> Skeleton {
   border = Border.new(polygon)
@@ -66,11 +66,11 @@ fn expect_plain_stops(polygon: Polygon, patience: Int) {
 
 test "a disc stops where it would if it tried every site, however soon it closes in" (seed: u32) {
   var rng = random.new(seed)
-  (treatment, patience) = (Treatment.all[rng.below(5)], 1 + rng.below(3))
+  (treatment, patience) = (one_of(Treatment.all, edit rng), 1 + rng.below(3))
   polygon = if each(false, true) {
     shapes.treated(piles(edit rng), treatment, edit rng)
   } else {
-    generated(Family.all[rng.below(4)], treatment, seed)
+    generated(one_of(Family.all, edit rng), treatment, seed)
   }
 
   expect_plain_stops(polygon, patience)
