@@ -16,19 +16,22 @@ fn tips_of(axis: Axis) -> List<Point> {
   tips
 }
 
-// Returns the tips of the spine, rounded and sorted.
-fn spine_tips(polygon: Polygon) -> Text {
-  tips = tips_of(medial_axis(polygon, 0.01).spine())
-  rounded = tips.map(tip => (tip.x.round_to(1) + 0.0, tip.y.round_to(1) + 0.0))
-  "{rounded.sorted_by(tip => tip)}"
-}
+// Expects the spine to have a loop for each hole, and just these tips, given as x, y, x, y. A spine
+// of one point has that as its only tip. The shape is turned by the angle, and the spine is turned
+// back.
+fn expect_tips(polygon: Polygon, expected: [F64], angle: F64 = 0.0, accuracy: F64 = 0.01) {
+  spine = medial_axis(shapes.turned_by(polygon, angle), accuracy).spine()
+  (back, ends) = (shapes.heading(-angle), shapes.ring(expected))
+  tips = tips_of(spine).map(tip => tip.rotate(back))
+  expect spine.loop_count == polygon.holes.size and tips.size == ends.size
+  for Point { x, y } in ends { expect tips.any(tip => is_at(tip, x, y)) }
 
-// Expects the spine to have just these tips, once the shape is turned and the spine is turned back.
-fn expect_tips(polygon: Polygon, expected: [F64], angle: F64 = 0.0) {
-  spine = medial_axis(shapes.turned_by(polygon, angle), 0.01).spine()
-  tips = tips_of(spine).map(tip => tip.rotate(shapes.heading(-angle)))
-  expect tips.size == expected.size / 2
-  for Point { x, y } in shapes.ring(expected) { expect tips.any(tip => is_at(tip, x, y)) }
+  // Without holes it's one line. If that ends where it starts, it mustn't go anywhere else.
+  if not polygon.holes.is_empty() { return }
+  [line] = spine.lines() else panic("expected one line")
+  if ends.all(end => end == ends[0]) {
+    expect line.points.all(point => is_at(point.position.rotate(back), ends[0].x, ends[0].y))
+  }
 }
 
 test "a rectangle's spine runs between its long edges" {
@@ -45,10 +48,10 @@ test "a rectangle's spine runs between its long edges" {
 
 test "a triangle's spine joins its two sharpest corners, and the third is a side branch" {
   triangle = solid([0, 0, 4, 0, 0, 3])
-  expect_tips(triangle, [4, 0, 0, 3])
+  expect_tips(triangle, [4, 0, 0, 3], accuracy: 0.001)
 
   whole = medial_axis(triangle, 0.001)
-  expect whole.area.is_near(6.0, 0.01) and whole.spine().lines().size == 1
+  expect whole.area.is_near(6.0, 0.01)
   [fork] = whole.nodes.filter(node => not tips_of(whole).has(node.position))
     else panic("expected one fork")
   expect is_at(fork.position, 1, 1) and fork.half_width.is_near(1.0, 0.01)
@@ -60,10 +63,10 @@ test "a triangle's spine joins its two sharpest corners, and the third is a side
 
 test "a figure of eight's spine is three lines between its two forks" {
   eight = Polygon { outline: box(0, 0, 22, 12), holes: [box(2, 2, 10, 10), box(12, 2, 20, 10)] }
-  expect_tips(eight, [])
+  expect_tips(eight, [], accuracy: 0.001)
 
   spine = medial_axis(eight, 0.001).spine()
-  expect spine.area.is_near(136.0, 0.01) and spine.loop_count == 2
+  expect spine.area.is_near(136.0, 0.01)
   for Line { points, .. } in spine.lines() {
     ends = [points[0], points[points.size - 1]].sorted_by(end => end.position.y)
     expect is_at(ends[0].position, 11, 1.25) and is_at(ends[1].position, 11, 10.75)
@@ -76,14 +79,14 @@ test "a figure of eight's spine is three lines between its two forks" {
 }
 
 test "the spine stops short of a blunt end, and runs into a sharp one" {
-  expect spine_tips(letter_l()) == "[(1, 9), (9, 1)]"
-  expect spine_tips(solid([0, -1, 20, 0, 0, 1])) == "[(1, 0), (20, 0)]"
-  expect spine_tips(Polygon { outline: box(0, 0, 2.4, 2) }) == "[(1, 1), (1.4, 1)]"
+  expect_tips(letter_l(), [1, 9, 9, 1])
+  expect_tips(solid([0, -1, 20, 0, 0, 1]), [0.951, 0, 20, 0])
+  expect_tips(Polygon { outline: box(0, 0, 2.4, 2) }, [1, 1, 1.4, 1])
 }
 
 test "the spine takes the two largest arms" {
   tee = solid([-9, 0, 3, 0, 3, 2, 1, 2, 1, 7, -1, 7, -1, 2, -9, 2])
-  expect spine_tips(tee) == "[(-8, 1), (0, 6)]"
+  expect_tips(tee, [-8, 1, 0, 6])
 }
 
 fn bar_with_a_hair() -> Polygon {
@@ -127,18 +130,13 @@ test "where the limbs start, an arm has to outweigh a blunt end" {
   expect_tips(bar, [5, 5, 93, tip_y])
 }
 
-fn expect_spine_only_at(polygon: Polygon, x: F64, y: F64, angle: F64 = 0.0) {
-  spine = medial_axis(shapes.turned_by(polygon, angle), 0.01).spine()
-  [only] = spine.lines() else panic("expected one line")
-  expect only.points.all(point => is_at(point.position.rotate(shapes.heading(-angle)), x, y))
-}
-
 fn kite() -> Polygon {
   solid([-9, -9, 9, -9, 9, -0.1, 30, -0.1, 30, 0.1, 9, 0.1, 9, 9, -9, 9])
 }
 
 test "a large corner counts for more than a thin tail, which pruning can keep" {
-  expect_spine_only_at(kite(), 0, 0)
+  // The tail's opening splits the center into two forks, which are less than 0.001 apart.
+  expect_tips(kite(), [0, 0, 0, 0])
 
   whole = medial_axis(kite(), 0.01)
   expect tips_of(whole.pruned(4.0)).any(tip => is_at(tip, 29.9, 0))
@@ -148,7 +146,6 @@ test "a large corner counts for more than a thin tail, which pruning can keep" {
 test "beside a loop, a thin tail counts for more than a large corner" {
   framed = Polygon { ..kite(), holes: [box(-3, -3, 3, 3)] }
   expect_tips(framed, [29.9, 0])
-  expect medial_axis(framed, 0.01).spine().loop_count == 1
 }
 
 // A lake with an island, and a tail 1 wide on its north shore. These points go into its south one.
@@ -168,14 +165,11 @@ test "a lake keeps its river, and only one of two ditches" {
 
 test "a lake keeps its river, wherever that opens on its shore" {
   (x, length) = (F64(each(1..99)), each(50.0, 100.0, 200.0))
-  spine = medial_axis(lake_with_a_tail(x, length), 0.001).spine()
-  [tip] = tips_of(spine) else panic("expected one tip")
-  expect spine.loop_count == 1 and is_at(tip, x + 0.5, 59.5 + length)
+  expect_tips(lake_with_a_tail(x, length), [x + 0.5, 59.5 + length], accuracy: 0.001)
 }
 
 test "a short inlet is only a bulge, wherever it opens on a lake's shore" {
-  spine = medial_axis(lake_with_a_tail(F64(each(1..99)), each(5.0, 10.0)), 0.001).spine()
-  expect spine.loop_count == 1 and tips_of(spine).is_empty()
+  expect_tips(lake_with_a_tail(F64(each(1..99)), each(5.0, 10.0)), [], accuracy: 0.001)
 }
 
 // A lake whose corners are only bulges, with a tail of each of these areas and a short inlet, all
@@ -239,7 +233,7 @@ fn square_with_a_tail(bottom: F64, top: F64) -> Polygon {
 test "a square's tail is on the spine only if it outweighs the corners" {
   angle = each(0.0, 0.3)
   expect_tips(square_with_a_tail(4.9, 5.1), [5, 5, 89.9, 5], angle)
-  expect_spine_only_at(square_with_a_tail(4.95, 5.05), 5, 5, angle)
+  expect_tips(square_with_a_tail(4.95, 5.05), [5, 5, 5, 5], angle)
 }
 
 test "a regular polygon's spine is its center" {
@@ -255,65 +249,65 @@ test "a frame's spine is one loop, and a river with an island keeps its ends" {
   expect loop_line.points.first() == loop_line.points.last()
 
   river = Polygon { outline: box(0, 0, 40, 4), holes: [box(10, 1, 12, 3)] }
-  expect spine_tips(river) == "[(2, 2), (38, 2)]"
+  expect_tips(river, [2, 2, 38, 2])
 }
 
 test "a river keeps both ends when its island is in a cove" {
   outline = shapes.ring([0, 0, 100, 0, 100, 4, 52, 4, 52, 10, 48, 10, 48, 4, 0, 4])
-  expect spine_tips(Polygon { outline, holes: [box(49.9, 7, 50.1, 7.2)] }) == "[(2, 2), (98, 2)]"
+  expect_tips(Polygon { outline, holes: [box(49.9, 7, 50.1, 7.2)] }, [2, 2, 98, 2])
 }
 
 test "a large tributary takes the place of a short end only if it joins between the loops" {
   outline = shapes.ring([0, 0, 100, 0, 100, 4, 52, 4, 52, 24, 48, 24, 48, 4, 0, 4])
   (west, east) = (box(10, 1, 12, 3), box(60, 1, 62, 3))
-  expect spine_tips(Polygon { outline, holes: [west] }) == "[(2, 2), (98, 2)]"
-  expect spine_tips(Polygon { outline, holes: [west, east] }) == "[(50, 22), (98, 2)]"
+  expect_tips(Polygon { outline, holes: [west] }, [2, 2, 98, 2])
+  expect_tips(Polygon { outline, holes: [west, east] }, [50, 22, 98, 2])
 }
 
 test "the spine reaches a second limb that starts near the first one's end" {
   round_end = round_ring(32, _ => 10.0)[..17].map(at => Point { x: 18.0 + at.y, y: 10.0 - at.x })
   outline = round_end + shapes.ring([12, 20, 12, 260, 11, 260, 11, 20, 0, 20, 0, 0])
-  expect spine_tips(Polygon { outline, holes: [box(1, 1, 2, 2)] }) == "[(11.5, 259.5), (18, 10)]"
+  expect_tips(Polygon { outline, holes: [box(1, 1, 2, 2)] }, [11.5, 259.5, 18, 10])
 }
 
-// The spine's tips for a bar with an arm, east of which the bar's area is at most 20. A spike makes
+// A bar with an arm, east of which the bar's area is at most 20. A spike makes
 // a fork in the middle for the limbs to start from, so that the arm's fork is partway along one.
-fn tips_of_bar(arm_width: F64, top: F64) -> Text {
+fn bar_with_an_arm(arm_width: F64, top: F64) -> Polygon {
   arm = shapes.ring([10.0 + arm_width, 2, 10.0 + arm_width, top, 10, top, 10, 2])
   spike = shapes.ring([0.2, 2, 0, 3, -0.2, 2])
-  spine_tips(Polygon { outline: shapes.ring([-20, 2, -20, 0, 20, 0, 20, 2]) + arm + spike })
+  Polygon { outline: shapes.ring([-20, 2, -20, 0, 20, 0, 20, 2]) + arm + spike }
 }
 
 test "at a fork in a limb, the spine takes the way with more area" {
-  expect tips_of_bar(arm_width: 2, top: 9) == "[(-19, 1), (19, 1)]"
-  expect tips_of_bar(arm_width: 2, top: 11) == "[(-19, 1), (11, 10)]"
-  expect tips_of_bar(arm_width: 0.2, top: 40) == "[(-19, 1), (19, 1)]"
+  expect_tips(bar_with_an_arm(arm_width: 2, top: 9), [-19, 1, 19, 1])
+  expect_tips(bar_with_an_arm(arm_width: 2, top: 11), [-19, 1, 11, 10])
+  expect_tips(bar_with_an_arm(arm_width: 0.2, top: 40), [-19, 1, 19, 1])
 }
 
-// The spine's tips for a frame with three arms, given where each arm ends.
-fn tips_of_frame(west: F64, north: F64, east: F64) -> Text {
+// A frame with three arms, given where each arm ends.
+fn frame_with_arms(west: F64, north: F64, east: F64) -> Polygon {
   outline = shapes.ring([-4, -4, 4, -4, 4, -1, east, -1, east, 1, 4, 1])
     + shapes.ring([4, 4, 1, 4, 1, north, -1, north, -1, 4])
     + shapes.ring([-4, 4, -4, 1, west, 1, west, -1, -4, -1])
-  spine_tips(Polygon { outline, holes: [box(-2, -2, 2, 2)] })
+  Polygon { outline, holes: [box(-2, -2, 2, 2)] }
 }
 
 test "beside its loops, the spine has just the two largest limbs" {
-  expect tips_of_frame(-10, 12, 14) == "[(0, 11), (13, 0)]"
-  expect tips_of_frame(-12, 10, 14) == "[(-11, 0), (13, 0)]"
-  expect tips_of_frame(-14, 12, 10) == "[(-13, 0), (0, 11)]"
+  expect_tips(frame_with_arms(-10, 12, 14), [0, 11, 13, 0])
+  expect_tips(frame_with_arms(-12, 10, 14), [-11, 0, 13, 0])
+  expect_tips(frame_with_arms(-14, 12, 10), [-13, 0, 0, 11])
 }
 
 test "the spine doesn't veer toward the small fork in a clipped corner" {
   half = shapes.ring([4.8, -1, 5, -0.8, 5, 0.8, 4.8, 1])
-  expect spine_tips(Polygon { outline: half + half.map(point => -point) }) == "[(-4, 0), (4, 0)]"
+  expect_tips(Polygon { outline: half + half.map(point => -point) }, [-4, 0, 4, 0])
 }
 
 test "a limb that's just as long as it's wide is all cap, however it's rounded" {
   angle = F64(each(0..12))
   triangle = Polygon { outline: round_ring(3, _ => 1.0) }
   turned = moved(shapes.turned_by(triangle, angle), point => point + 100.0)
-  expect spine_tips(turned) == "[(100, 100)]"
+  expect_tips(turned, [100, 100])
 }
 
 test "the graph follows the rules, however it's pruned" (seed: u32) {
