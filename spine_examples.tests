@@ -1,4 +1,4 @@
-// Spines of shapes whose answers are known.
+// Spines of shapes whose answers are known. spine_model.tests compares others with a slow model.
 
 import random
 import ./centerlines { Axis, Line, Place, Point, Polygon, Sides, medial_axis }
@@ -256,6 +256,34 @@ test "a frame's spine is one loop, and a river with an island keeps its ends" {
 test "a river keeps both ends when its island is in a cove" {
   outline = ring([0, 0, 100, 0, 100, 4, 52, 4, 52, 10, 48, 10, 48, 4, 0, 4])
   expect_tips(Polygon { outline, holes: [box(49.9, 7, 50.1, 7.2)] }, [2, 2, 98, 2])
+}
+
+// A river from x = 0 to 300, with coves and T-shaped tributaries. Its islands may be in any of
+// those, or in midstream. What lies beyond them at either end is larger than any tributary.
+fn river_with_islands(seed: u32) -> Polygon {
+  var rng = random.new(seed), outline = ring([300, 4, 300, 0, 0, 0, 0, 4])
+  var spots = ring([24, 2, 95, 1, 205, 3])
+  for at in 0..1 + rng.below(5) {
+    (x, y) = (100.0 + 20.0 * F64(at), 8.0 + 10.0 * rng.float())
+    outline.extend(ring([x - 1.0, 4, x - 1.0, y]))
+    spots.extend(ring([x, y - 1.0, x, 5.0]))
+    if rng.below(2) == 0 {
+      (west, east) = (x - 3.0 - 5.0 * rng.float(), x + 3.0 + 5.0 * rng.float())
+      outline.extend(ring([west, y, west, y + 2.0, east, y + 2.0, east, y]))
+      spots.extend(ring([west + 0.5, y + 1.0, east - 0.5, y + 1.0]))
+    }
+
+    outline.extend(ring([x + 1.0, y, x + 1.0, 4]))
+  }
+
+  rng.shuffle(edit spots)
+  holes = spots[..1 + rng.below(3)].map(spot => box(0, 0, 0.2, 0.2).map(point => point + spot))
+  Polygon { outline, holes }
+}
+
+test "a river's spine runs from end to end, wherever its islands are" (seed: u32) {
+  spine = medial_axis(river_with_islands(seed), 100.0).spine()
+  for end in ring([2, 2, 298, 2]) { expect spine.nodes.any(node => node.position == end) }
 }
 
 test "a large tributary takes the place of a short end only if it joins between the loops" {
