@@ -1,9 +1,9 @@
 // Traces even rows and fields of holes in open water, at up to 100,000 points. It checks each graph
 // as large.stet does, and its time against a coastline's of 100,000 points.
 
-import centerlines { Point, Polygon }
-import random
-import ./large { box, checked_ms }
+import centerlines { Polygon }
+import ./large { checked_ms }
+import ./support/catalog { field, row }
 
 fn main() {
   coast = coast_ms()
@@ -14,8 +14,7 @@ fn main() {
 }
 
 pub fn coast_ms() -> Int {
-  var rng = random.new(1)
-  ms = checked_ms(Polygon { outline: large.coast(100_000, edit rng) })
+  ms = checked_ms(catalog.coast(100_000))
   Log.line("coast: {ms} ms")
   ms
 }
@@ -24,19 +23,4 @@ pub fn check_within(max_ms: Int, name: Str, polygon: Polygon) {
   ms = checked_ms(polygon)
   Log.line("{name}: {ms} ms")
   if ms > max_ms { panic("a shape took far longer than the coast") }
-}
-
-fn square_at(x: Int, y: Int) -> List<Point> { box(F64(x), F64(y), F64(x + 1), F64(y + 1)) }
-
-// A square of water, with `size` more on each side of a square that's `size` across.
-pub fn water_around(size: F64) -> List<Point> { box(-size, -size, 2.0 * size, 2.0 * size) }
-
-fn row(count: Size) -> Polygon {
-  holes = List.filled_by(count, i => square_at(4 * i + 3, 2 * count))
-  Polygon { outline: box(0.0, 0.0, F64(4 * count + 4), F64(4 * count)), holes }
-}
-
-fn field(across: Size) -> Polygon {
-  holes = List.filled_by(across * across, i => square_at(4 * (i % across), 4 * (i / across)))
-  Polygon { outline: water_around(F64(4 * across)), holes }
 }
