@@ -1,9 +1,16 @@
 # centerlines
-Finds a polygon's medial axis as a branching graph with a width at every point, and prunes it to
-the main spine. Use it for the line down the middle of a river, a road or a letter, or for a
-route from one place in it to another.
+This package finds the line that runs down the middle of a long, irregular shape, such as a river, a
+road or a letter. You give it a polygon, which may have holes. It returns the *medial axis*, a
+branching graph of the places that are equally near two parts of the border. Every point has a
+*half-width*, which is its distance from the border.
 
-Add it to your project with `stet add PATH/TO/THIS/FOLDER local/centerlines`.
+You can then prune the graph to its main *spine*, find a route along it, or thin its lines for a
+map. The geometry is only tested, while some rules of pruning, routes and thinning are
+[proved](#whats-proved-and-whats-only-tested).
+
+## Finding a centerline
+Add the package to your project with `stet add PATH/TO/THIS/FOLDER local/centerlines`. Save this
+program as main.stet, and run it with `stet run main.stet`.
 
 ```stet
 import local/centerlines { Point, Polygon, medial_axis }
@@ -25,8 +32,22 @@ fn main() {
 }
 ```
 
-That prints a line between (4, 4) and (36, 4), and then `too narrow at x = 20`. demo/main.stet is a
-longer program, which draws a lake and a letter as SVG.
+That prints:
+```
+4.0, 4.0: half-width 4.0
+15.0, 4.0: half-width 4.0
+19.2, 0.8: half-width 0.8
+20.0, 0.5: half-width 0.5
+20.8, 0.8: half-width 0.8
+25.0, 4.0: half-width 4.0
+36.0, 4.0: half-width 4.0
+too narrow at x = 20
+```
+
+The spine dips under the notch. The shape has a *neck* there, which is a place from which it widens
+both ways. This one is reported, because its half-width is less than the accuracy.
+
+For a longer example, `stet run demo/main.stet` in this folder prints a lake and a letter as SVG.
 
 | Call | What it gives |
 |-|-|
@@ -49,16 +70,17 @@ longer program, which draws a lake and a letter as SVG.
   curves. It sets how many points a line has, but the forks and loops are the same at any accuracy.
   The graph even runs through an unresolved neck, though the error allowed there is more than the
   half-width.
-- **A side** is `:edge(place)` or `:corner(place)`. A place is a `ring` (0 for the outline, 1 for the
-  first hole) and an `index` into your points. Edge i runs from point i to the next, and corner i is
-  where it meets the edge before. Left and right are for a y axis that points up.
+- **A side** is `:edge(place)` or `:corner(place)`. A place is a `ring` (0 for the outline, 1 for
+  the first hole) and an `index` into your points. Edge i runs from point i to the next, and corner
+  i is where it meets the edge before. Left and right are for a y axis that points up.
 - **A side branch's weight** is the area that a straight cut across its start would take off the
   shape. Pruning never moves or renumbers the nodes and branches that it keeps.
 - **The spine** of a shape without holes is one line, which takes the ways with the most area at
   every fork. It runs into a sharp tip, and stops short of a blunt end. For a square or a circle,
-  it's just the center. With holes, it's every loop, what joins them, and the two largest limbs
-  beyond them. A corner or a shallow bay beside a loop is only a bulge, and no limb. A long tail that
-  opens there counts for its own area, as it does anywhere else on the shore.
+  it's just the center. With holes, it's every loop, what joins them, and the two largest *limbs*,
+  which are the ways out from the loops to a tip. A corner or a shallow bay beside a loop counts for
+  nothing. A long tail that opens there counts for its own area, as it does anywhere else on the
+  shore. NOTES.md has the exact rules.
 
 ## Routes
 Any axis, whole or pruned, gives a route from one place to another, using only what it still has.
@@ -166,12 +188,8 @@ That prints:
 - **A `ThinningProblem`** is `:invalid_tolerance(number)`, for one that's negative or NaN.
 
 ## Limits
-- A place near a rough bank may join a narrow side branch, unless the axis is pruned first.
-- A place in a pruned-off arm may join the axis across land.
-- The main channel compares widths more finely than the accuracy, so among canals of nearly equal
-  width it may wander far for a tiny gain. Ask instead for the shortest route, with a
-  `min_half_width` a little under the main channel's `narrowest.half_width`.
-- Rounding may refuse a boat that exactly fits a slanted channel.
+
+### Spines
 - Without holes, a long thin tail is left off the spine when a corner or a blunt end outweighs it.
   Pruning by area can keep it: call `pruned` with a `min_area` that's less than the tail's area.
 - With holes too, a corner or a blunt end can outweigh a thin tail at the far end of a limb that's
@@ -180,13 +198,27 @@ That prints:
 - A thin spike at the very tip of a corner can draw the spine into that corner and up the spike.
 - A large tributary that joins beside or between islands can take the place of a short end on the
   spine.
+
+### Necks
 - A thin strip or dead end isn't reported as a neck, since a neck has to widen both ways.
 - A corridor of even width is one neck, reported at one point. A route that goes only partway along
-  the corridor lists it only if it reaches that point.
+  the corridor lists it only if it reaches that point. The route's `narrowest` shows the width
+  anyway.
+
+### Routes
+- A place near a rough bank may join a narrow side branch, unless the axis is pruned first.
+- A place in a pruned-off arm may join the axis across land.
+- The main channel compares widths more finely than the accuracy, so among canals of nearly equal
+  width it may wander far for a tiny gain. Ask instead for the shortest route, with a
+  `min_half_width` a little under the main channel's `narrowest.half_width`.
+- Rounding may refuse a boat that exactly fits a slanted channel.
+
+### Thinning
 - Thinning may drop a line's narrowest point, and a thinned step may pass nearer to a bank than its
   half-width says. Take `narrowest` and `length` from the route.
 - Each line is thinned by itself, so two that run close together may then cross.
 
+### Speed
 A coastline of 100,000 points takes 2 to 3 seconds and about 200 MB. Spirals, circles and grilles of
 that size take about twice as long. A row, a field or a dial of 25,000 holes takes up to six times,
 with or without open water around it, and so do a row of piers and a star with deep points. Three
@@ -200,6 +232,59 @@ call looks at the whole axis, so it's quicker on a pruned one.
 
 Thinning all the lines of such a shape takes up to a tenth of a second. The time is in
 proportion to their points.
+
+## What's proved, and what's only tested
+It's proved that pruning keeps the graph in one piece with all of its loops, that a route keeps to
+the axis, and that each point that thinning drops is within the tolerance. Nothing is proved about
+the polygon. So it's only tested that lines stay inside the shape, that their half-widths are right,
+and that the best spine or route is chosen.
+
+The proofs start from the graph that `medial_axis` returns, and rest on these facts about it, which
+are **checked on every call** and not proved. It's in one piece, with every loop in the spine, and
+its lines end at their nodes. The spine's weights are infinite. The other weights are finite, aren't
+negative, and come heaviest first. `medial_axis` would panic sooner than return any other graph.
+
+**Proved of pruning and `lines`:**
+- However it's pruned, the graph is in one piece, no branch of a loop is removed, and each branch's
+  line starts and ends exactly at its nodes.
+- `pruned` keeps exactly the branches that weigh at least `min_area`, and `spine` those of infinite
+  weight. Stronger pruning keeps a subset of the same branches and nodes, unchanged. No pruning
+  changes `area` or `unresolved_necks`.
+- `lines` draws each branch once, whole, and nothing else. It swaps left and right where it takes a
+  branch backward, and gives the one node if there are no branches. No line runs through a fork, and
+  each ends only at a fork, at a tip or where it began.
+- None of the three can panic, unless `min_area` is NaN.
+
+**Proved of routes,** for each call that ends without a panic:
+- A route starts at the join that was found for `from`, and ends at the one for `to`, unless it's
+  one point. Each of its steps lies along a step of the axis, with the same sides, swapped if it
+  runs the other way.
+- `narrowest` is one of its points, and none is narrower. That point is checked against
+  `min_half_width` on every call, so no route that's returned has a narrower one.
+- A place is refused just when it isn't finite. If both are finite, `min_half_width` is refused just
+  when it's negative or NaN. `at` gives none just when the distance isn't from 0 to `length`.
+
+**Proved of thinning:**
+- `thinned` ends without a panic, and refuses a tolerance just when that's negative or NaN.
+- It gives some of the line's own points, unchanged and in order, with the first and the last.
+- For each point that's dropped, the step that replaces it has a spot that's within the tolerance of
+  it, in both position and half-width, apart from rounding.
+
+**Only tested,** on examples and against slow, plain models on generated shapes:
+- All of the geometry is only tested, as are the areas, the weights, the refusals of bad polygons,
+  and that `medial_axis` and `route` don't panic. So are two formulas that the proofs take as given:
+  for a distance, and for a spot partway along a step.
+- The choice of spine and the list of necks are compared with models on shapes that have no ties.
+  Shapes with ties get weaker checks, such as that the spine has at most two tips.
+- It's only tested that a route has the right joins, length and necks, that it's the shortest or the
+  widest, and that `at` gives the right point. The same goes for its being one point just when its
+  joins are the same, using no stretch twice, and being found whenever a way is wide enough.
+- It's only tested that a thinned line stays off the land, that a dropped point is measured from its
+  step's nearest spot, and that any points are dropped at all. How few are kept is only tested on
+  examples.
+- Scripts check large shapes' areas, loop counts and some half-widths. They allow 12 times as long
+  as a coastline of the same size, or 6 times at 100,000 points. A route or a thinning has to take
+  less time than the tracing did.
 
 ## How it works
 A disc rolls along the border, growing and shrinking to touch both sides, and the graph forks where
@@ -215,98 +300,19 @@ channel follows a maximum spanning tree of the widths, with ties going to the sh
 Thinning walks along a line, and stretches each step about as far as the tolerance allows. A step
 also has to stay within the discs of the points that it replaces, which keeps it off the land.
 
-## What's proved
-The proofs start from the `Axis` that `medial_axis` returns, and none of them speaks of the polygon.
-So it's only tested that lines stay inside the shape, and that their half-widths are right.
+## Working on the package
+Run `stet test` as you work. A change has to pass `stet prove --thorough` and
+`stet test --thorough --scripts`, and keep the rules in NOTES.md. The claims are beside the code in
+axis/, and the laws of pruning are in proved.stet.
 
-These hold for every `Axis` (axis/axis.stet, axis/chains.stet, axis/line.stet and proved.stet):
-- However it's pruned, the graph is in one piece, and each branch's line starts and ends exactly at
-  its two nodes.
-- Pruning never removes a branch that's part of a loop.
-- Stronger pruning keeps a subset of the same branches and nodes, unchanged. No pruning changes
-  `area` or `unresolved_necks`.
-- `pruned` keeps exactly the branches whose weight is at least `min_area`, and `spine` those whose
-  weight is infinite. So every pruning keeps the whole spine, and pruning at 0 keeps everything.
-- `lines()` has each branch once, whole, with its own points, widths and sides, and draws nothing
-  else. A branch that it takes backward has its left and right swapped. With no branches, it gives
-  the one node.
-- Each of those lines runs from a node to a node and through no fork. It ends only at a fork, at a
-  tip or where it began.
-- `pruned`, `spine` and `lines` can't panic, unless `min_area` is NaN.
+| A test of | Goes in |
+|-|-|
+| A rule that every traced graph follows | centerlines.tests |
+| A polygon or an accuracy that's refused | refusals.tests |
+| A spine or a route whose answer is known | spine_examples.tests or route_examples.tests |
+| Spines or routes, against a slow model | spine_model.tests or route_model.tests |
+| Thinning | thinning.tests |
+| One module's own job, such as finding necks | The .tests file beside that module |
+| A large shape, or a time | A script in test/ |
 
-These hold for every call of `route` that ends without a panic (axis/axis.stet and axis/route.stet):
-- The route starts where `from` joins the axis, and ends where `to` does, unless it's one point.
-- Each of its steps lies along a step of that axis, with the same sides, swapped if it runs the
-  other way.
-- `narrowest` is one of its points, and none is narrower.
-- A place is refused just when it isn't finite. If both are finite, `min_half_width` is refused just
-  when it's negative or NaN.
-- `at` gives none just when the distance isn't from 0 to `length`.
-
-It's only tested that the joins are the right ones, that a route is one point just when they're the
-same, that it's the shortest or the widest, and that it's found whenever a way is wide enough.
-
-These hold for every call of `thinned` (axis/line.stet and axis/thinning.stet):
-- It ends without a panic, and refuses a tolerance just when that's negative or NaN.
-- It gives some of the line's own points, unchanged and in order, with the first and the last.
-- For each point that's dropped, the step that replaces it has a spot that's within the tolerance of
-  it, in both position and half-width, apart from rounding.
-
-It's only tested that this spot is the step's nearest, and that any points are dropped at all.
-
-The proofs for routes and thinning take two formulas as given, which are only tested: the one for a
-spot partway along a step, and the one for a distance.
-
-## What's checked on every call
-The proofs rest on these, which aren't proved of a newly traced graph. `medial_axis` checks them,
-and would panic sooner than return a graph that broke one.
-- The branches are in an order that makes the graph one piece, with every loop in the spine, and
-  the side branches heaviest first.
-- Each branch's line starts and ends at its nodes.
-- The spine's weights are infinite. The others are finite, and not negative.
-
-`route` checks its narrowest point against `min_half_width`, and fails if that's too narrow. It's
-proved that this check lets no route through with a narrower point.
-
-## What's only tested
-All of the geometry, the choice of spine, and that `medial_axis` ends without a panic. Generated
-polygons, full of ties and near ties, are compared with a slow and plain model to test that:
-- The graph stays inside the polygon, has a loop around each hole and leaves no part of the shape
-  out.
-- Each line is equally near its two sides, and has the right half-width, to within the accuracy.
-- `area` and the weights are the areas described above.
-- Just the invalid polygons are refused, and the reason that's given is true.
-
-The choice of spine and the list of necks are compared with models too, on generated polygons that
-have no ties. Where there are ties, they're tested on examples, and on generated polygons only for
-this:
-- The spine has at most two tips. Without holes, it's one line or one point, and at no fork that it
-  runs through does it pass by more area than it takes.
-- A bar with hairs has the same tips however it's turned or its edges are divided.
-- A river's spine keeps two large ends, wherever the islands are.
-- The spine of a lake with an island ends in its two largest tails, wherever they open.
-- Turning a shape doesn't change its necks.
-
-Routes through generated shapes, whole and pruned, are compared with a plain model to test that,
-apart from rounding:
-- Each place joins where it should, and no stretch is used twice.
-- No way that's wide enough is shorter than the shortest route. A route fails as too narrow only
-  when no way is wide enough, and then gives the main channel's narrowest point.
-- No way is wider between any two points of the main channel, and each of its detours is wider than
-  the stretch that it avoids.
-- A route to or from a neck's position lists that neck, unless it's been pruned off.
-- The length, the necks and what `at` gives are right, and `route` ends without a panic.
-
-Branches, joined lines and routes of generated shapes are thinned, at tolerances from 0 to infinity,
-and compared with a plain model to test that:
-- Each point that's dropped is within the tolerance at its step's nearest spot, apart from rounding.
-- No new step touches the border, other than at a tip, or passes an island on the other side.
-
-How few points are kept is only tested on examples.
-
-test/large.stet runs large shapes, and checks their areas, their loop counts and a sample of their
-half-widths, and that none takes 12 times as long as a coastline. It also checks that a route
-through each, or thinning all of its lines, takes less time than tracing it did.
-
-test/open_water.stet and test/teeth.stet do the same for a row, a field, a dial, a star and piers of
-100,000 points, and allow each six times as long as a coastline of that size.
+The tests share the shapes, checks and plain geometry in helpers/. The scripts share test/support/.
