@@ -49,6 +49,7 @@ both ways. This one is reported, because its half-width is less than the accurac
 
 For a longer example, `stet run demo/main.stet` in this folder prints a lake and a letter as SVG.
 
+## The axis and its pruning
 | Call | What it gives |
 |-|-|
 | `medial_axis(polygon, accuracy)` | The whole `Axis`, with a branch into every convex corner. |
@@ -283,8 +284,8 @@ negative, and come heaviest first. `medial_axis` would panic sooner than return 
   step's nearest spot, and that any points are dropped at all. How few are kept is only tested on
   examples.
 - Scripts check large shapes' areas, loop counts and some half-widths. They allow 12 times as long
-  as a coastline of the same size, or 6 times at 100,000 points. A route or a thinning has to take
-  less time than the tracing did.
+  as a coastline of the same size, or 6 times for a row, a field, a dial, a star and piers of
+  100,000 points. A route or a thinning has to take less time than the tracing did.
 
 ## How it works
 A disc rolls along the border, growing and shrinking to touch both sides, and the graph forks where

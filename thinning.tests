@@ -1,7 +1,7 @@
 // Thinned lines whose answers are known, and the rules of thinning on generated shapes.
 
 import random
-import ./centerlines { AxisPoint, Line, Place, Point, Polygon, Sides, medial_axis }
+import ./centerlines { AxisPoint, Line, Place, Polygon, Sides, medial_axis }
 import ./helpers/points { at, is_near, point }
 import ./helpers/rules
 import ./helpers/shapes { Family, Treatment, box, one_of, ring, round_ring, solid }
